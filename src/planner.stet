@@ -1,0 +1,97 @@
+// Chooses the order for switching appliances on, and works out the spare capacity at each step.
+import ./safety { is_safe, restart_load, running_load, starting_load, surges_within }
+import ./truck { Appliance, Generator, Load, Watts }
+
+// How far the load is below each of the generator's limits. It's negative for an overload.
+pub data Spare { continuous: Load, surge: Load }
+
+pub fn Spare.is_enough(self) -> Bool { @continuous >= 0 and @surge >= 0 }
+
+pub data Plan {
+  order: List<Appliance>,
+  steps: List<Spare>,  // one for each appliance in `order`
+  rest_of_day: Spare,
+  least: Spare,  // the least under each limit, at any time
+}
+
+// The most that an appliance can draw once it's on. A compressor may restart at any moment, so its
+// starting watts are never free for anything else.
+pub fn reserved(appliance: Appliance) -> Watts {
+  if appliance.has_compressor { appliance.starting } else { appliance.running }
+}
+
+// The watts that an appliance needs to start, and then gives back for good.
+fn released(appliance: Appliance) -> Watts { appliance.starting - reserved(appliance) }
+
+// A step's peak is all that's reserved so far, this appliance included, plus what it releases. The
+// reserved total only grows, so the appliances that release the most go first.
+fn best_order(appliances: [Appliance]) -> List<Appliance> {
+  claim is_permutation(result, appliances)
+
+  appliances.sorted_by(each => -released(each))
+}
+
+// Works out the spare capacity for any order, safe or not.
+fn measure(take order: List<Appliance>, generator: Generator) -> Plan {
+  claim result.order == old order
+  claim has_true_figures(result, generator)
+
+  var steps = List<Spare>()
+  var settled = Spare { continuous: generator.continuous, surge: generator.surge }
+  var least_surge = settled.surge
+  for at, appliance in order {
+    invariant settled.continuous == generator.continuous - running_load(order[..at])
+    invariant settled.surge == generator.surge - restart_load(order[..at])
+    invariant steps.size == at
+    invariant every step in 0..at { is_true_step(steps[step], order, step, generator) }
+    invariant least_surge <= settled.surge and every step in steps { least_surge <= step.surge }
+    invariant least_surge == settled.surge or any step in steps { least_surge == step.surge }
+
+    step = Spare {
+      continuous: settled.continuous - appliance.running,
+      surge: settled.surge - appliance.starting,
+    }
+
+    steps.push(step)
+    least_surge = min(least_surge, step.surge)
+    settled = Spare { continuous: step.continuous, surge: settled.surge - reserved(appliance) }
+  }
+
+  least = Spare { continuous: settled.continuous, surge: least_surge }
+  Plan { order, steps, rest_of_day: settled, least }
+}
+
+pub spec fn is_true_step(
+  spare: Spare,
+  order: [Appliance],
+  step: Int,
+  generator: Generator,
+) -> Bool {
+  0 <= step < order.size
+    and spare.continuous == generator.continuous - running_load(order[..step + 1])
+    and spare.surge == generator.surge - starting_load(order, step)
+}
+
+// Whether each figure in the plan is what's really left at the worst moment.
+pub spec fn has_true_figures(plan: Plan, generator: Generator) -> Bool {
+  plan.steps.size == plan.order.size
+    and (every step in 0..plan.steps.size {
+      is_true_step(plan.steps[step], plan.order, step, generator)
+    })
+    and plan.rest_of_day.continuous == generator.continuous - running_load(plan.order)
+    and plan.rest_of_day.surge == generator.surge - restart_load(plan.order)
+    and plan.least.continuous == plan.rest_of_day.continuous
+    and surges_within(plan.order, generator.surge - plan.least.surge)
+    and not surges_within(plan.order, generator.surge - plan.least.surge - 1)
+}
+
+pub fn Plan.is_safe(self) -> Bool { @least.is_enough() }
+
+// Returns the best plan that there is, which may still overload the generator.
+pub fn best_plan(appliances: [Appliance], generator: Generator) -> Plan {
+  claim is_permutation(result.order, appliances)
+  claim has_true_figures(result, generator)
+  claim result.is_safe() == is_safe(result.order, generator)
+
+  measure(best_order(appliances), generator)
+}
