@@ -1,6 +1,8 @@
 // Chooses the order for switching appliances on, and works out the spare capacity at each step.
-import ./safety { is_safe, restart_load, running_load, starting_load, surges_within }
+import ./safety { is_safe, restart_load, running_load, runs_within, starting_load, surges_within }
 import ./truck { Appliance, Generator, Load, Watts }
+
+part proofs/planner
 
 // How far the load is below each of the generator's limits. It's negative for an overload.
 pub data Spare { continuous: Load, surge: Load }
@@ -27,6 +29,7 @@ fn released(appliance: Appliance) -> Watts { appliance.starting - reserved(appli
 // reserved total only grows, so the appliances that release the most go first.
 fn best_order(appliances: [Appliance]) -> List<Appliance> {
   claim is_permutation(result, appliances)
+  claim releases_most_first(result)
 
   appliances.sorted_by(each => -released(each))
 }
@@ -92,6 +95,37 @@ pub fn best_plan(appliances: [Appliance], generator: Generator) -> Plan {
   claim is_permutation(result.order, appliances)
   claim has_true_figures(result, generator)
   claim result.is_safe() == is_safe(result.order, generator)
+  claim releases_most_first(result.order)
 
   measure(best_order(appliances), generator)
+}
+
+// A setup is never called impossible when some order would work.
+pub proof fn finds_an_order_if_any_works(
+  appliances: [Appliance],
+  generator: Generator,
+  other: [Appliance],
+) {
+  require is_permutation(other, appliances), is_safe(other, generator)
+  claim best_plan(appliances, generator).is_safe()
+
+  no_order_needs_less(appliances, generator, other, generator.continuous, generator.surge)
+}
+
+// A refusal never overstates an overload: whatever limits another order stays within, they're at
+// least what the plan says that the truck needs.
+pub proof fn no_order_needs_less(
+  appliances: [Appliance],
+  generator: Generator,
+  other: [Appliance],
+  continuous: Int,
+  surge: Int,
+) {
+  require is_permutation(other, appliances)
+  require runs_within(other, continuous), surges_within(other, surge)
+  claim generator.continuous - best_plan(appliances, generator).least.continuous <= continuous
+  claim generator.surge - best_plan(appliances, generator).least.surge <= surge
+
+  plan = best_plan(appliances, generator)
+  sorted_order_is_best(plan.order, other, surge)
 }

@@ -1,3 +1,4 @@
+import ./model
 import ./samples { compressor, generator, plain }
 
 fn Plan.names(self) -> Text { @order.map(each => each.name).join(" ") }
@@ -41,4 +42,15 @@ test "totals too large for an Int are exact" {
   most = Int.max_value()
   plan = best_plan(List.filled(3, compressor("a", most, most)), generator(most, most))
   expect plan.least == Spare { continuous: i128(most) * -2, surge: i128(most) * -2 }
+}
+
+test "agrees with trying every order" (small: model.SmallTruck) {
+  truck = small.truck()
+  plan = best_plan(truck.appliances, truck.generator)
+  lowest_peak = model.lowest_peak(truck.appliances)
+
+  expect plan.order.sorted_by(each => each.name[..]) == truck.appliances
+  expect model.peak(plan.order) == lowest_peak
+  expect plan.least.surge == truck.generator.surge - lowest_peak
+  expect plan.is_safe() == model.some_order_works(truck.appliances, truck.generator)
 }

@@ -30,3 +30,55 @@ pub spec fn runs_within(order: [Appliance], limit: Int) -> Bool {
 pub spec fn is_safe(order: [Appliance], generator: Generator) -> Bool {
   runs_within(order, generator.continuous) and surges_within(order, generator.surge)
 }
+
+// What an appliance that has been switched on is doing at one instant.
+pub type Activity = stopped | running | starting
+
+// The real draw at an instant when `on[i]` is doing `activities[i]`.
+pub spec fn draw(on: [Appliance], activities: [Activity]) -> Int {
+  if on.size == 0 or activities.size != on.size { return 0 }
+
+  last = on.size - 1
+  draw(on[..last], activities[..last]) + match activities[last] {
+    :stopped => 0
+    :running => on[last].running
+    :starting => on[last].starting
+  }
+}
+
+// The harm that `is_safe` is meant to rule out. With any number of appliances on, whatever each
+// thermostat does, and even if the newest appliance is still starting, the generator isn't
+// overloaded.
+pub proof fn safe_order_never_overloads(
+  order: [Appliance],
+  generator: Generator,
+  activities: [Activity],
+) {
+  require is_safe(order, generator), activities.size <= order.size
+  require every at in 0..activities.size {
+    activities[at] != :starting or order[at].has_compressor or at == activities.size - 1
+  }
+
+  claim draw(order[..activities.size], activities) <= generator.surge
+  claim if not activities.has(:starting) {
+    draw(order[..activities.size], activities) <= generator.continuous
+  }
+
+  count = activities.size
+  if count > 0 {
+    draw_is_bounded(order[..count - 1], activities[..count - 1])
+    prove starting_load(order, count - 1) <= generator.surge
+    if not activities.has(:starting) { draw_is_bounded(order[..count], activities) }
+  }
+}
+
+proof fn draw_is_bounded(on: [Appliance], activities: [Activity]) {
+  require activities.size == on.size
+  require every at in 0..on.size { activities[at] != :starting or on[at].has_compressor }
+  claim draw(on, activities) <= restart_load(on)
+  claim if not activities.has(:starting) { draw(on, activities) <= running_load(on) }
+
+  if on.size > 0 {
+    draw_is_bounded(on[..on.size - 1], activities[..on.size - 1])
+  }
+}

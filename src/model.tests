@@ -1,0 +1,66 @@
+// A slow model of SPEC.md, which tries every order and every set of compressors that could restart.
+// It calls none of the program's code.
+import ./truck { Appliance, Generator, Truck }
+
+// The numbers are small, so that ties and loads exactly at a limit are common.
+type Few = Int where 0 <= it <= 6
+type Limit = Int where 0 <= it <= 20
+data Drawn { running: Few, extra: Few, has_compressor: Bool }
+type DrawnList = List<Drawn> where it.size <= 5
+pub data SmallTruck { continuous: Limit, extra: Limit, appliances: DrawnList }
+
+pub fn SmallTruck.truck(self) -> Truck {
+  var appliances = List<Appliance>()
+  for at, drawn in @appliances {
+    Drawn { running, extra, has_compressor } = drawn
+    appliances.push(Appliance { name: "a{at}", running, starting: running + extra, has_compressor })
+  }
+
+  generator = Generator { continuous: @continuous, surge: @continuous + @extra }
+  Truck { generator, appliances }
+}
+
+// The highest draw of these appliances, over every choice of compressors that restart.
+fn highest_draw(on: [Appliance]) -> Int {
+  var highest = 0
+  for choice in 0..1 << on.size {
+    var draw = 0
+    for at, each in on {
+      restarts = each.has_compressor and ((choice >> at) & 1) == 1
+      draw += if restarts { each.starting } else { each.running }
+    }
+
+    highest = max(highest, draw)
+  }
+
+  highest
+}
+
+pub fn peak(order: [Appliance]) -> Int {
+  var highest = highest_draw(order)
+  for at, each in order {
+    highest = max(highest, highest_draw(order[..at]) + each.starting)
+  }
+
+  highest
+}
+
+fn all_orders(appliances: [Appliance]) -> List<List<Appliance>> {
+  if appliances.is_empty() { return [[]] }
+
+  var orders = List<List<Appliance>>()
+  for at, last in appliances {
+    for order in all_orders(appliances[..at] + appliances[at + 1..]) { orders.push(order + [last]) }
+  }
+
+  orders
+}
+
+pub fn lowest_peak(appliances: [Appliance]) -> Int {
+  all_orders(appliances).map(order => peak(order)).min() else panic("there's always an order")
+}
+
+pub fn some_order_works(appliances: [Appliance], generator: Generator) -> Bool {
+  appliances.sum(each => each.running) <= generator.continuous
+    and lowest_peak(appliances) <= generator.surge
+}

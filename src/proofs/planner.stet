@@ -1,0 +1,44 @@
+// Why no order has a lower peak than the one that releases the most first.
+part of planner
+
+pub spec fn releases_most_first(order: [Appliance]) -> Bool {
+  every later in 0..order.size {
+    every earlier in 0..later { released(order[earlier]) >= released(order[later]) }
+  }
+}
+
+// The watts reserved by those appliances that release at least `amount`. It's the same in any
+// order.
+spec fn reserved_by_group(order: [Appliance], amount: Int) -> Int {
+  order.sum(each => if released(each) >= amount { reserved(each) } else { 0 })
+}
+
+// In any order, one of the group goes last. It starts on top of what the whole group reserves.
+proof fn last_of_group_peaks(order: [Appliance], amount: Int, limit: Int, count: Int) {
+  require surges_within(order, limit), 0 <= count <= order.size
+  require any each in order[..count] { released(each) >= amount }
+  claim reserved_by_group(order[..count], amount) + amount <= limit
+  decreases count
+
+  if released(order[count - 1]) >= amount {
+    prove reserved_by_group(order[..count - 1], amount) <= restart_load(order[..count - 1])
+    prove starting_load(order, count - 1) <= limit
+  } else {
+    last_of_group_peaks(order, amount, limit, count - 1)
+  }
+}
+
+// In the sorted order, only members of its own group come before an appliance, so it peaks no
+// higher than the last of that group does in any other order.
+proof fn sorted_order_is_best(sorted: [Appliance], other: [Appliance], limit: Int) {
+  require releases_most_first(sorted), is_permutation(sorted, other), surges_within(other, limit)
+  claim surges_within(sorted, limit)
+
+  prove every step in 0..sorted.size { starting_load(sorted, step) <= limit } by {
+    amount = released(sorted[step])
+    last_of_group_peaks(other, amount, limit, other.size)
+    prove reserved_by_group(sorted, amount) == reserved_by_group(other, amount)
+    prove restart_load(sorted[..step + 1]) == reserved_by_group(sorted[..step + 1], amount)
+    prove reserved_by_group(sorted[..step + 1], amount) <= reserved_by_group(sorted, amount)
+  }
+}
