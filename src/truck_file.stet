@@ -1,0 +1,116 @@
+// Reads the file that describes a truck:
+//
+//     # A comment
+//     Generator: continuous 5000, surge 6500
+//     Fridge: running 700, starting 2200, compressor
+//     Griddle: running 1500, starting 1500, no compressor
+//
+// Nothing has a default, since a load that's left out would make an unsafe order look safe.
+import unicode
+import ./truck { Appliance, Generator, Truck, Watts }
+
+pub table Problem   | message: Str {
+  not_utf8          | "this isn't UTF-8 text"
+  control_character | "this line has a control character in it"
+  bad_generator     | "expected a line like \"Generator: continuous 5000, surge 6500\""
+  bad_appliance     | "expected a line like \"Fridge: running 700, starting 2200, compressor\""
+  bad_compressor    | "an appliance's line has to end with \", compressor\" or \", no compressor\""
+  bad_watts         | "write watts as a whole number, with only digits, like 1500"
+  too_many_watts    | "this number is too large"
+  low_surge         | "the surge limit can't be below the continuous limit"
+  low_starting      | "starting watts can't be below running watts, since they include them"
+  second_generator  | "the generator is already listed"
+  repeated_name     | "this name is already listed, so give each appliance a name of its own"
+  no_generator      | "there's no line like \"Generator: continuous 5000, surge 6500\""
+}
+
+// `line` counts from 1, and is none if no one line is at fault.
+pub data Mistake { line: Int?, problem: Problem }
+
+type Entry = nothing | generator(Generator) | appliance(Appliance)
+
+pub fn parse(contents: [u8]) -> Truck {
+  var generator: Generator? = none
+  var appliances = List<Appliance>(), names = Set<Text>()
+  without_byte_order_mark = contents.strip_prefix("\u{feff}") else contents
+  for index, bytes in without_byte_order_mark.split('\n').list() {
+    line = index + 1
+    entry = parse_line(bytes) catch problem { fail Mistake { line, problem } }
+    match entry {
+      :nothing => {}
+      :generator(found) => {
+        if generator is not none { fail Mistake { line, problem: :second_generator } }
+        generator = found
+      }
+      :appliance(found) => {
+        is_new = names.add(unicode.name_key(found.name))
+        if not is_new { fail Mistake { line, problem: :repeated_name } }
+        appliances.push(found)
+      }
+    }
+  }
+
+  Truck {
+    generator: generator else fail Mistake { line: none, problem: :no_generator },
+    appliances,
+  }
+}
+
+fn parse_line(bytes: [u8]) -> Entry {
+  text = bytes.utf8() else fail Problem.not_utf8
+  line = unicode.trim(text).replace("\t", " ")
+
+  // This covers comments too. An editor may show a lone CR as a line break, and the appliance after
+  // it would be lost in the comment.
+  if line.chars.any(char => char.is_unsafe_to_print()) { fail Problem.control_character }
+
+  // A comment needs its space, so that "#2 fryer" is an appliance.
+  if line.is_empty() or line == "#" or line.starts_with("# ") { return :nothing }
+
+  (label, details) = line.cut_last(':')
+  name = unicode.trim(label)
+  fields = split_fields(details else "")
+  if name.equals_no_case_ascii("generator") { return :generator(parse_generator(fields)) }
+  :appliance(parse_appliance(name, fields))
+}
+
+fn split_fields(details: Str) -> List<Text> {
+  // The comma in "1,500" would start a new field, and get a confusing message.
+  for at in 1..details.size - 1 {
+    if details[at - 1].is_digit() and details[at] == ',' and details[at + 1].is_digit() {
+      fail Problem.bad_watts
+    }
+  }
+
+  details.split(',').map(field => unicode.trim(field).lower_ascii())
+}
+
+fn parse_generator(fields: [Text]) -> Generator {
+  [first, second] = fields else fail Problem.bad_generator
+  continuous = parse_watts(first.strip_prefix("continuous ") else fail Problem.bad_generator)
+  surge = parse_watts(second.strip_prefix("surge ") else fail Problem.bad_generator)
+  if surge < continuous { fail Problem.low_surge }
+
+  Generator { continuous, surge }
+}
+
+fn parse_appliance(name: Str, fields: [Text]) -> Appliance {
+  if name.is_empty() or fields.size < 2 { fail Problem.bad_appliance }
+  running = parse_watts(fields[0].strip_prefix("running ") else fail Problem.bad_appliance)
+  starting = parse_watts(fields[1].strip_prefix("starting ") else fail Problem.bad_appliance)
+  if starting < running { fail Problem.low_starting }
+
+  has_compressor = match fields[2..] {
+    ["compressor"] => true
+    ["no compressor"] => false
+    else => fail Problem.bad_compressor
+  }
+
+  Appliance { name, running, starting, has_compressor }
+}
+
+fn parse_watts(text: Str) -> Watts {
+  digits = unicode.trim(text)
+  if digits.is_empty() or not digits.bytes.all(byte => byte.is_digit()) { fail Problem.bad_watts }
+  digits.parse_digits(10) else fail Problem.too_many_watts
+}

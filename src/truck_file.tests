@@ -1,0 +1,82 @@
+import ./model
+import ./samples { compressor, plain }
+
+const generator_line = "Generator: continuous 10, surge 20\n"
+
+fn appliances_in(lines: Str) -> List<Appliance> { parse("{generator_line}{lines}").appliances }
+
+fn file_for(truck: Truck) -> Text {
+  var text = "Generator: continuous {truck.generator.continuous}, surge {truck.generator.surge}\n"
+  for each in truck.appliances {
+    kind = if each.has_compressor { "compressor" } else { "no compressor" }
+    text += "{each.name}: running {each.running}, starting {each.starting}, {kind}\n"
+  }
+
+  text
+}
+
+test "a truck reads back as it was written" (small: model.SmallTruck) {
+  expect parse(file_for(small.truck())) == small.truck()
+}
+
+test "case, spacing, comments, Windows line endings and the generator's place don't matter" {
+  text = "\u{feff}# Tacos\r\n\r\n#\r\n Café: left :\tRunning\t1,starting  02 , COMPRESSOR \r\n"
+    + "generator:continuous 3,surge 3"
+  expect parse(text)
+    == Truck { generator: samples.generator(3, 3), appliances: [compressor("Café: left", 1, 2)] }
+}
+
+test "a name that begins with # isn't a comment" {
+  expect appliances_in("#2 fryer: running 1, starting 1, no compressor")
+    == [plain("#2 fryer", 1, 1)]
+  expect appliances_in("# Fryer: running 1, starting 1, no compressor").is_empty()
+}
+
+test "watts go from zero to the largest Int" {
+  expect appliances_in("a: running 0, starting 9223372036854775807, compressor")
+    == [compressor("a", 0, Int.max_value())]
+}
+
+table BadLine    | text: Str                                       | problem: Problem {
+  no_colon       | "a running 1, starting 2, compressor"           | :bad_appliance
+  no_name        | ": running 1, starting 2, compressor"           | :bad_appliance
+  no_starting    | "a: running 1, compressor"                      | :bad_appliance
+  swapped        | "a: starting 2, running 1, compressor"          | :bad_appliance
+  no_kind        | "a: running 1, starting 2"                      | :bad_compressor
+  misspelled     | "a: running 1, starting 2, compresor"           | :bad_compressor
+  both_kinds     | "a: running 1, starting 2, no compressor, compressor" | :bad_compressor
+  negative       | "a: running -1, starting 2, compressor"         | :bad_watts
+  fraction       | "a: running 1.5, starting 2, compressor"        | :bad_watts
+  thousands      | "a: running 1, starting 2,200, compressor"      | :bad_watts
+  unit           | "a: running 1, starting 2 kW, compressor"       | :bad_watts
+  huge           | "a: running 1, starting 9223372036854775808, compressor" | :too_many_watts
+  low_starting   | "a: running 2, starting 1, compressor"          | :low_starting
+  no_surge       | "Generator: continuous 1"                       | :bad_generator
+  low_surge      | "Generator: continuous 2, surge 1"              | :low_surge
+  two_generators | "Generator: continuous 1, surge 2"              | :second_generator
+  escape         | "a\u{1b}[2J: running 1, starting 2, compressor" | :control_character
+  hidden_by_cr   | "# note\ra: running 1, starting 2, compressor"  | :control_character
+}
+
+test "a mistake is reported with its line" {
+  bad = each(BadLine.all)
+  expect appliances_in(bad.text) fails Mistake { line: 2, problem: bad.problem }
+}
+
+test "two appliances can't share a name" {
+  rest = ": running 1, starting 2, compressor\n"
+  expect appliances_in("Fridge{rest}fridge {rest}") fails Mistake {
+    line: 3,
+    problem: :repeated_name,
+  }
+}
+
+expect parse("") fails Mistake { line: none, problem: :no_generator }
+expect parse(['\n', 0xff]) fails Mistake { line: 2, problem: :not_utf8 }
+
+test "one damaged byte never makes an appliance vanish" (position: u8, byte: u8) {
+  var contents = concat([generator_line, "Fridge: running 1, starting 2, compressor\n"])
+  contents[Int(position) % contents.size] = byte
+  truck = parse(contents) catch _ { return }
+  expect truck.appliances.map(each => each.has_compressor) == [true]
+}
