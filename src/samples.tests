@@ -1,5 +1,5 @@
 // Trucks for the tests of several modules.
-import ./truck { Appliance, Generator, Watts }
+import ./truck { Appliance, Generator, Truck, Watts }
 
 pub fn plain(name: Str, running: Watts, starting: Watts) -> Appliance {
   require running <= starting
@@ -17,4 +17,14 @@ pub fn generator(continuous: Watts, surge: Watts) -> Generator {
   require continuous <= surge
 
   Generator { continuous, surge }
+}
+
+pub fn file_for(truck: Truck) -> Text {
+  var text = "Generator: continuous {truck.generator.continuous}, surge {truck.generator.surge}\n"
+  for each in truck.appliances {
+    kind = if each.has_compressor { "compressor" } else { "no compressor" }
+    text += "{each.name}: running {each.running}, starting {each.starting}, {kind}\n"
+  }
+
+  text
 }

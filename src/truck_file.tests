@@ -1,19 +1,9 @@
 import ./model
-import ./samples { compressor, plain }
+import ./samples { compressor, file_for, plain }
 
 const generator_line = "Generator: continuous 10, surge 20\n"
 
 fn appliances_in(lines: Str) -> List<Appliance> { parse("{generator_line}{lines}").appliances }
-
-fn file_for(truck: Truck) -> Text {
-  var text = "Generator: continuous {truck.generator.continuous}, surge {truck.generator.surge}\n"
-  for each in truck.appliances {
-    kind = if each.has_compressor { "compressor" } else { "no compressor" }
-    text += "{each.name}: running {each.running}, starting {each.starting}, {kind}\n"
-  }
-
-  text
-}
 
 test "a truck reads back as it was written" (small: model.SmallTruck) {
   expect parse(file_for(small.truck())) == small.truck()

@@ -1,0 +1,141 @@
+// These tests run the real main on a simulated machine.
+import server/scenarios { CommandResult, run_command, start_command }
+import ./model
+import ./samples
+
+const tacos: [u8] = embed "../examples/tacos.txt"
+
+fn with_file(contents: Str, scene: fn()) {
+  scenarios.run(main, autostart: false, files: [("truck.txt", contents)], scene)
+}
+
+fn expect_output(contents: Str, exit_code: u8, lines: Str) {
+  with_file(contents, () => {
+    expect run_command("truck.txt") == CommandResult { exit_code, stdout: "{lines}\n" }
+  })
+}
+
+test "prints a safe order, with the spare capacity at each step" with scenarios {
+  expect_output(tacos.utf8_lossy(), 0, """
+    SAFE in this order. Let each appliance settle before you switch on the next.
+
+    Step  Switch on             Continuous spare  Surge spare
+       1  Exhaust fan                     4400 W       4700 W
+       2  Blender                         3700 W       4500 W
+       3  Fridge (compressor)             3300 W       4000 W
+       4  Freezer (compressor)            2800 W       2500 W
+       5  Griddle                         1000 W        700 W
+       6  Lights                           850 W        550 W
+          Rest of the day                  850 W        550 W
+
+    Surge spare is what's left if all the compressors that are on restart at once.
+    """)
+}
+
+test "a truck with no appliances is safe" with scenarios {
+  expect_output("Generator: continuous 1, surge 1", 0, "There are no appliances to switch on.")
+}
+
+test "refuses a load over the continuous limit" with scenarios {
+  expect_output(tacos.utf8_lossy().replace("continuous 5000", "continuous 3500"), 1, """
+    NOT SAFE in any order.
+
+    The continuous limit of 3500 W is exceeded by 650 W.
+    With everything running, the load is 4150 W.
+    """)
+}
+
+test "refuses compressors that overload the generator only if they restart together"
+    with scenarios {
+  file = """
+    Generator: continuous 2000, surge 2500
+    Fridge: running 400, starting 1200, compressor
+    Freezer: running 500, starting 1500, compressor
+    """
+  expect_output(file, 1, """
+    NOT SAFE in any order.
+
+    The surge limit of 2500 W is exceeded by 200 W.
+    Even in the best order, the load reaches 2700 W
+    when Freezer starts just as the compressors that are already on restart.
+    """)
+}
+
+test "refuses two motors that can each start only when the other is off" with scenarios {
+  file = """
+    Generator: continuous 2000, surge 2000
+    Mixer: running 500, starting 1900, no compressor
+    Fan: running 300, starting 1800, no compressor
+    """
+  expect_output(file, 1, """
+    NOT SAFE in any order.
+
+    The surge limit of 2000 W is exceeded by 200 W.
+    Even in the best order, the load reaches 2200 W
+    when Mixer starts with other appliances already running.
+    """)
+}
+
+test "names both limits when both are exceeded" with scenarios {
+  file = """
+    Generator: continuous 1000, surge 1500
+    Oven: running 1800, starting 1900, no compressor
+    Kettle: running 0, starting 50, no compressor
+    """
+  expect_output(file, 1, """
+    NOT SAFE in any order.
+
+    The continuous limit of 1000 W is exceeded by 800 W.
+    With everything running, the load is 1800 W.
+
+    The surge limit of 1500 W is exceeded by 400 W.
+    Even in the best order, the load reaches 1900 W
+    when Oven starts, with nothing else on.
+    """)
+}
+
+test "the verdict and the overloads agree with trying every order" (small: model.SmallTruck)
+    with scenarios {
+  truck = small.truck()
+  over_continuous = truck.appliances.sum(each => each.running) - truck.generator.continuous
+  over_surge = model.lowest_peak(truck.appliances) - truck.generator.surge
+
+  var expected = List<Text>()
+  if over_continuous > 0 {
+    expected.push(
+      "The continuous limit of {truck.generator.continuous} W is exceeded by {over_continuous} W."
+    )
+  }
+
+  if over_surge > 0 {
+    expected.push("The surge limit of {truck.generator.surge} W is exceeded by {over_surge} W.")
+  }
+
+  with_file(samples.file_for(truck), () => {
+    run = run_command("truck.txt")
+    expect run.exit_code == if expected.is_empty() { 0 } else { 1 }
+    expect run.stdout.lines().filter(line => line.contains("exceeded")).join("\n")
+      == expected.join("\n")
+  })
+}
+
+test "bad input exits with 2, and prints no verdict" with scenarios {
+  with_file("\nGenerator: continuous 2, surge 1", () => {
+    expect run_command("truck.txt") == CommandResult {
+      exit_code: 2,
+      stderr: "loadcheck: truck.txt, line 2: the surge limit can't be below the continuous limit\n",
+    }
+
+    expect run_command("other.txt")
+      == CommandResult { exit_code: 2, stderr: "loadcheck: other.txt: no such file or folder\n" }
+    expect run_command("").exit_code == 2
+  })
+}
+
+test "lost output exits with 3" with scenarios {
+  with_file(tacos.utf8_lossy(), () => {
+    process = start_command("truck.txt")
+    process.close_output()
+    expect process.wait_for_exit(1m) == 3
+  })
+}

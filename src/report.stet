@@ -1,0 +1,70 @@
+// Words a plan for the truck's owner.
+import unicode
+import ./planner { Plan, Spare }
+import ./truck { Appliance, Generator, Load }
+
+// There are no commas between thousands, since the file doesn't take them.
+fn watts(amount: Load) -> Text { "{amount} W" }
+
+fn label(appliance: Appliance) -> Text {
+  if appliance.has_compressor { "{appliance.name} (compressor)" } else { appliance.name }
+}
+
+fn spare_row(number: Str, title: Str, spare: Spare) -> List<Text> {
+  [number, title, watts(spare.continuous), watts(spare.surge)]
+}
+
+pub fn safe_order(plan: Plan) -> Text {
+  require plan.is_safe()
+
+  if plan.order.is_empty() { return "There are no appliances to switch on.\n" }
+
+  var rows: List<List<Text>> = [["Step", "Switch on", "Continuous spare", "Surge spare"]]
+  for at, appliance in plan.order {
+    rows.push(spare_row("{at + 1}", label(appliance), plan.steps[at]))
+  }
+
+  rows.push(spare_row("", "Rest of the day", plan.rest_of_day))
+
+  "SAFE in this order. Let each appliance settle before you switch on the next.\n\n"
+    + unicode.format_table(rows, [:right, :left, :right, :right])
+    + "\nSurge spare is what's left if all the compressors that are on restart at once.\n"
+}
+
+// This leaves out the order, so that nobody follows one that isn't safe.
+pub fn refusal(plan: Plan, generator: Generator) -> Text {
+  require not plan.is_safe()
+
+  var text = "NOT SAFE in any order.\n"
+  if plan.least.continuous < 0 {
+    text += exceeded("continuous", generator.continuous, plan.least.continuous)
+    text += "With everything running, the load is "
+    text += "{watts(generator.continuous - plan.least.continuous)}.\n"
+  }
+
+  if plan.least.surge < 0 {
+    text += exceeded("surge", generator.surge, plan.least.surge)
+    text += "Even in the best order, the load reaches {watts(generator.surge - plan.least.surge)}\n"
+    text += "when {worst_moment(plan)}.\n"
+  }
+
+  text
+}
+
+fn exceeded(limit_name: Str, limit: Load, spare: Load) -> Text {
+  "\nThe {limit_name} limit of {watts(limit)} is exceeded by {watts(-spare)}.\n"
+}
+
+fn worst_moment(plan: Plan) -> Text {
+  at = plan.steps.find_where(step => step.surge == plan.least.surge)
+    else panic("the last step peaks at least as high as the rest of the day")
+  name = plan.order[at].name
+
+  if plan.order[..at].any(each => each.has_compressor) {
+    "{name} starts just as the compressors that are already on restart"
+  } else if at > 0 {
+    "{name} starts with other appliances already running"
+  } else {
+    "{name} starts, with nothing else on"
+  }
+}
