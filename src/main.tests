@@ -42,6 +42,12 @@ test "refuses a load over the continuous limit" with scenarios {
 
     The continuous limit of 3500 W is exceeded by 650 W.
     With everything running, the load is 4150 W.
+
+    Unplug any ONE of these, and check again for the order:
+
+      Appliance  Running  Starting
+      Blender      700 W    1400 W
+      Griddle     1800 W    1800 W
     """)
 }
 
@@ -58,6 +64,12 @@ test "refuses compressors that overload the generator only if they restart toget
     The surge limit of 2500 W is exceeded by 200 W.
     Even in the best order, the load reaches 2700 W
     when Freezer starts just as the compressors that are already on restart.
+
+    Unplug any ONE of these, and check again for the order:
+
+      Appliance             Running  Starting
+      Fridge (compressor)     400 W    1200 W
+      Freezer (compressor)    500 W    1500 W
     """)
 }
 
@@ -73,6 +85,12 @@ test "refuses two motors that can each start only when the other is off" with sc
     The surge limit of 2000 W is exceeded by 200 W.
     Even in the best order, the load reaches 2200 W
     when Mixer starts with other appliances already running.
+
+    Unplug any ONE of these, and check again for the order:
+
+      Appliance  Running  Starting
+      Fan          300 W    1800 W
+      Mixer        500 W    1900 W
     """)
 }
 
@@ -91,6 +109,11 @@ test "names both limits when both are exceeded" with scenarios {
     The surge limit of 1500 W is exceeded by 400 W.
     Even in the best order, the load reaches 1900 W
     when Oven starts, with nothing else on.
+
+    Unplug any ONE of these, and check again for the order:
+
+      Appliance  Running  Starting
+      Oven        1800 W    1900 W
     """)
 }
 

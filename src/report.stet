@@ -1,7 +1,8 @@
 // Words a plan for the truck's owner.
 import unicode
-import ./planner { Plan, Spare }
+import ./planner { Plan, Spare, has_true_figures }
 import ./truck { Appliance, Generator, Load }
+import ./unplug
 
 // There are no commas between thousands, since the file doesn't take them.
 fn watts(amount: Load) -> Text { "{amount} W" }
@@ -34,6 +35,7 @@ pub fn safe_order(plan: Plan) -> Text {
 // This leaves out the order, so that nobody follows one that isn't safe.
 pub fn refusal(plan: Plan, generator: Generator) -> Text {
   require not plan.is_safe()
+  proved require has_true_figures(plan, generator)
 
   var text = "NOT SAFE in any order.\n"
   if plan.least.continuous < 0 {
@@ -48,7 +50,7 @@ pub fn refusal(plan: Plan, generator: Generator) -> Text {
     text += "when {worst_moment(plan)}.\n"
   }
 
-  text
+  text + advice(plan, generator)
 }
 
 fn exceeded(limit_name: Str, limit: Load, spare: Load) -> Text {
@@ -67,4 +69,26 @@ fn worst_moment(plan: Plan) -> Text {
   } else {
     "{name} starts, with nothing else on"
   }
+}
+
+fn advice(plan: Plan, generator: Generator) -> Text {
+  proved require has_true_figures(plan, generator)
+
+  var choices = List<Appliance>()
+  for at, is_enough in unplug.is_enough_alone(plan, generator) {
+    if is_enough { choices.push(plan.order[at]) }
+  }
+
+  if choices.is_empty() { return "\nUnplugging just one appliance isn't enough.\n" }
+
+  "\nUnplug any ONE of these, and check again for the order:\n\n" + appliance_table(choices)
+}
+
+fn appliance_table(appliances: [Appliance]) -> Text {
+  var rows: List<List<Text>> = [["", "Appliance", "Running", "Starting"]]
+  for each in appliances {
+    rows.push(["", label(each), watts(each.running), watts(each.starting)])
+  }
+
+  unicode.format_table(rows, [:left, :left, :right, :right])
 }

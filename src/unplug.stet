@@ -1,0 +1,63 @@
+// Works out what the owner can unplug to make an overloaded truck safe.
+import ./planner { Plan, has_true_figures, reserved }
+import ./safety { is_safe, restart_load, running_load, starting_load, surges_within }
+import ./truck { Appliance, Generator }
+
+// Says, for each appliance in the plan's order, whether the rest are safe without it. Leaving one
+// out does nothing for the steps before it, and gives what it reserved to all that comes after.
+pub fn is_enough_alone(plan: Plan, generator: Generator) -> List<Bool> {
+  proved require has_true_figures(plan, generator)
+  claim result.size == plan.order.size
+  claim every at in 0..result.size { result[at] == is_safe(plan.order.without(at), generator) }
+
+  first_overload = plan.steps.find_where(step => step.surge < 0) else plan.steps.size
+  var is_enough = List.filled(plan.order.size, false)
+  var least_after = plan.rest_of_day.surge
+  for at, appliance in reverse plan.order {
+    invariant is_enough.size == plan.order.size
+    invariant every done in at..plan.order.size {
+      is_enough[done] == is_safe(plan.order.without(done), generator)
+    }
+
+    invariant least_after <= plan.rest_of_day.surge
+    invariant every later in at..plan.steps.size { least_after <= plan.steps[later].surge }
+    invariant least_after == plan.rest_of_day.surge
+      or any later in at..plan.steps.size { least_after == plan.steps[later].surge }
+
+    proof safe_without(plan.order, generator, at)
+    is_enough[at] = at <= first_overload
+      and least_after + reserved(appliance) >= 0
+      and plan.rest_of_day.continuous + appliance.running >= 0
+    least_after = min(least_after, plan.steps[at].surge)
+  }
+
+  is_enough
+}
+
+proof fn safe_without(order: [Appliance], generator: Generator, at: Int) {
+  require 0 <= at < order.size
+  claim is_safe(order.without(at), generator)
+    == (running_load(order) - order[at].running <= generator.continuous
+      and restart_load(order) - reserved(order[at]) <= generator.surge
+      and (every step in 0..at { starting_load(order, step) <= generator.surge })
+      and every step in at + 1..order.size {
+        starting_load(order, step) - reserved(order[at]) <= generator.surge
+      })
+
+  rest = order.without(at)
+  prove running_load(rest) == running_load(order) - order[at].running
+  prove restart_load(rest) == restart_load(order) - reserved(order[at])
+  prove every step in 0..at { starting_load(order, step) == starting_load(rest, step) } by {
+    prove rest[..step] == order[..step]
+  }
+
+  prove every step in at + 1..order.size {
+    starting_load(order, step) - reserved(order[at]) == starting_load(rest, step - 1)
+  } by {
+    prove rest[..step - 1] == order[..step].without(at)
+  }
+
+  prove every step in at..rest.size {
+    starting_load(rest, step) == starting_load(order, step + 1) - reserved(order[at])
+  }
+}

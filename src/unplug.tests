@@ -1,0 +1,18 @@
+import ./model
+import ./planner { best_plan }
+import ./samples { compressor, generator, plain }
+
+test "unplugging something that goes on after the overload doesn't help" {
+  limits = generator(1000, 1000)
+  aboard = [plain("mixer", 300, 1000), plain("fan", 200, 800), compressor("fridge", 100, 200)]
+  expect is_enough_alone(best_plan(aboard, limits), limits) == [true, true, false]
+}
+
+test "one appliance is enough just when some order works without it" (small: model.SmallTruck) {
+  truck = small.truck()
+  plan = best_plan(truck.appliances, truck.generator)
+  for at, is_enough in is_enough_alone(plan, truck.generator) {
+    rest = truck.appliances.filter(each => each != plan.order[at])
+    expect is_enough == model.some_order_works(rest, truck.generator)
+  }
+}
