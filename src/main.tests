@@ -117,6 +117,22 @@ test "names both limits when both are exceeded" with scenarios {
     """)
 }
 
+test "names several appliances if no one of them is enough" with scenarios {
+  expect_output(tacos.utf8_lossy().replace("continuous 5000", "continuous 1900"), 1, """
+    NOT SAFE in any order.
+
+    The continuous limit of 1900 W is exceeded by 2250 W.
+    With everything running, the load is 4150 W.
+
+    Unplugging just one appliance isn't enough. Here is one choice that works.
+    Unplug ALL of these, and check again for the order:
+
+      Appliance             Running  Starting
+      Freezer (compressor)    500 W    1500 W
+      Griddle                1800 W    1800 W
+    """)
+}
+
 test "the verdict and the overloads agree with trying every order" (small: model.SmallTruck)
     with scenarios {
   truck = small.truck()

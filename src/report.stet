@@ -79,7 +79,11 @@ fn advice(plan: Plan, generator: Generator) -> Text {
     if is_enough { choices.push(plan.order[at]) }
   }
 
-  if choices.is_empty() { return "\nUnplugging just one appliance isn't enough.\n" }
+  if choices.is_empty() {
+    return "\nUnplugging just one appliance isn't enough. Here is one choice that works.\n"
+      + "Unplug ALL of these, and check again for the order:\n\n"
+      + appliance_table(unplug.keep_what_fits(plan.order, generator).unplugged)
+  }
 
   "\nUnplug any ONE of these, and check again for the order:\n\n" + appliance_table(choices)
 }

@@ -1,7 +1,7 @@
 // Works out what the owner can unplug to make an overloaded truck safe.
 import ./planner { Plan, has_true_figures, reserved }
 import ./safety { is_safe, restart_load, running_load, starting_load, surges_within }
-import ./truck { Appliance, Generator }
+import ./truck { Appliance, Generator, Load }
 
 // Says, for each appliance in the plan's order, whether the rest are safe without it. Leaving one
 // out does nothing for the steps before it, and gives what it reserved to all that comes after.
@@ -34,6 +34,35 @@ pub fn is_enough_alone(plan: Plan, generator: Generator) -> List<Bool> {
   is_enough
 }
 
+pub data Split { kept: List<Appliance>, unplugged: List<Appliance> }
+
+// Goes through the order, and keeps each appliance that still fits. Given the planner's order, none
+// of the unplugged ones could be added back, though another choice might unplug fewer.
+pub fn keep_what_fits(order: [Appliance], generator: Generator) -> Split {
+  claim is_permutation(result.kept + result.unplugged, order)
+  claim is_safe(result.kept, generator)
+
+  var kept = List<Appliance>(), unplugged = List<Appliance>()
+  var continuous_spare: Load = generator.continuous, surge_spare: Load = generator.surge
+  for at, appliance in order {
+    invariant is_permutation(kept + unplugged, order[..at])
+    invariant continuous_spare == generator.continuous - running_load(kept)
+    invariant surge_spare == generator.surge - restart_load(kept)
+    invariant is_safe(kept, generator)
+
+    if appliance.running <= continuous_spare and appliance.starting <= surge_spare {
+      kept.push(appliance)
+      continuous_spare -= appliance.running
+      surge_spare -= reserved(appliance)
+    } else {
+      unplugged.push(appliance)
+    }
+  }
+
+  Split { kept, unplugged }
+}
+
+// Leaving one appliance out lightens just the steps after it, and the rest of the day.
 proof fn safe_without(order: [Appliance], generator: Generator, at: Int) {
   require 0 <= at < order.size
   claim is_safe(order.without(at), generator)

@@ -16,3 +16,13 @@ test "one appliance is enough just when some order works without it" (small: mod
     expect is_enough == model.some_order_works(rest, truck.generator)
   }
 }
+
+test "what's kept works, and nothing is unplugged needlessly" (small: model.SmallTruck) {
+  truck = small.truck()
+  split = keep_what_fits(best_plan(truck.appliances, truck.generator).order, truck.generator)
+
+  expect model.some_order_works(split.kept, truck.generator)
+  for each in split.unplugged {
+    expect not model.some_order_works(split.kept + [each], truck.generator)
+  }
+}
