@@ -1,0 +1,40 @@
+#!/bin/sh
+# Runs the built program, $PROGRAM, on 200,000 appliances. Work that's quadratic wouldn't finish.
+set -eu
+
+# Writes a truck that needs exactly 300,000 W continuous and 400,000 W of surge, with the given
+# limits. The compressors are listed first, and there the motors' starts would overload it.
+write_truck() {
+  awk -v continuous="$1" -v surge="$2" 'BEGIN {
+    print "Generator: continuous " continuous ", surge " surge
+    for (i = 1; i <= 100000; i++) print "Fridge " i ": running 2, starting 3, compressor"
+    for (i = 1; i <= 100000; i++) print "Motor " i ": running 1, starting " i ", no compressor"
+  }' > truck.txt
+}
+
+expect_exit() {
+  code=0
+  "$PROGRAM" truck.txt > out || code=$?
+  [ "$code" = "$1" ] || { echo "expected exit code $1, but got $code"; exit 1; }
+}
+
+expect_lines() {
+  count=$(grep -cE -- "$2" out) || true
+  [ "$count" = "$1" ] || { echo "expected $1 lines with '$2', but got $count"; exit 1; }
+}
+
+write_truck 300000 400000
+expect_exit 0
+expect_lines 200000 '^ *[0-9]+  (Fridge|Motor) '
+expect_lines 1 'Rest of the day +0 W +0 W$'
+
+write_truck 300000 399998
+expect_exit 1
+expect_lines 1 'surge limit of 399998 W is exceeded by 2 W'
+expect_lines 100000 '^  Fridge '
+expect_lines 0 '^  Motor '
+
+write_truck 200000 400000
+expect_exit 1
+expect_lines 1 'continuous limit of 200000 W is exceeded by 100000 W'
+expect_lines 50000 '^  Fridge '
