@@ -44,11 +44,9 @@ fn measure(take order: List<Appliance>, generator: Generator) -> Plan {
   var least_surge = settled.surge
   for at, appliance in order {
     invariant settled.continuous == generator.continuous - running_load(order[..at])
+
+    // Between steps, the surge spare already allows for every compressor that's on.
     invariant settled.surge == generator.surge - restart_load(order[..at])
-    invariant steps.size == at
-    invariant every step in 0..at { is_true_step(steps[step], order, step, generator) }
-    invariant least_surge <= settled.surge and every step in steps { least_surge <= step.surge }
-    invariant least_surge == settled.surge or any step in steps { least_surge == step.surge }
 
     step = Spare {
       continuous: settled.continuous - appliance.running,

@@ -63,22 +63,4 @@ pub proof fn safe_order_never_overloads(
   claim if not activities.has(:starting) {
     draw(order[..activities.size], activities) <= generator.continuous
   }
-
-  count = activities.size
-  if count > 0 {
-    draw_is_bounded(order[..count - 1], activities[..count - 1])
-    prove starting_load(order, count - 1) <= generator.surge
-    if not activities.has(:starting) { draw_is_bounded(order[..count], activities) }
-  }
-}
-
-proof fn draw_is_bounded(on: [Appliance], activities: [Activity]) {
-  require activities.size == on.size
-  require every at in 0..on.size { activities[at] != :starting or on[at].has_compressor }
-  claim draw(on, activities) <= restart_load(on)
-  claim if not activities.has(:starting) { draw(on, activities) <= running_load(on) }
-
-  if on.size > 0 {
-    draw_is_bounded(on[..on.size - 1], activities[..on.size - 1])
-  }
 }

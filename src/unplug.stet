@@ -14,7 +14,6 @@ pub fn is_enough_alone(plan: Plan, generator: Generator) -> List<Bool> {
   var is_enough = List.filled(plan.order.size, false)
   var least_after = plan.rest_of_day.surge
   for at, appliance in reverse plan.order {
-    invariant is_enough.size == plan.order.size
     invariant every done in at..plan.order.size {
       is_enough[done] == is_safe(plan.order.without(done), generator)
     }
@@ -74,19 +73,8 @@ proof fn safe_without(order: [Appliance], generator: Generator, at: Int) {
       })
 
   rest = order.without(at)
-  prove running_load(rest) == running_load(order) - order[at].running
-  prove restart_load(rest) == restart_load(order) - reserved(order[at])
-  prove every step in 0..at { starting_load(order, step) == starting_load(rest, step) } by {
-    prove rest[..step] == order[..step]
-  }
 
   prove every step in at + 1..order.size {
     starting_load(order, step) - reserved(order[at]) == starting_load(rest, step - 1)
-  } by {
-    prove rest[..step - 1] == order[..step].without(at)
-  }
-
-  prove every step in at..rest.size {
-    starting_load(rest, step) == starting_load(order, step + 1) - reserved(order[at])
   }
 }

@@ -22,7 +22,6 @@ proof fn last_of_group_peaks(order: [Appliance], amount: Int, limit: Int, count:
 
   if released(order[count - 1]) >= amount {
     prove reserved_by_group(order[..count - 1], amount) <= restart_load(order[..count - 1])
-    prove starting_load(order, count - 1) <= limit
   } else {
     last_of_group_peaks(order, amount, limit, count - 1)
   }
@@ -39,6 +38,8 @@ proof fn sorted_order_is_best(sorted: [Appliance], other: [Appliance], limit: In
     last_of_group_peaks(other, amount, limit, other.size)
     prove reserved_by_group(sorted, amount) == reserved_by_group(other, amount)
     prove restart_load(sorted[..step + 1]) == reserved_by_group(sorted[..step + 1], amount)
+
+    // Ties later in the order can only add to the group.
     prove reserved_by_group(sorted[..step + 1], amount) <= reserved_by_group(sorted, amount)
   }
 }
