@@ -19,3 +19,17 @@
 5. A refusal names each limit that's exceeded, and by how much. No order could do with less.
 6. If I unplug what I'm told to, the rest works.
 7. A mistake in my file is pointed out. It's never skipped or guessed at.
+
+## Other rules
+- Appliances that give back the same watts after starting keep the file's order. Every compressor
+  gives back none, so compressors come after all the other appliances that surge.
+- A refusal prints no order, so that nobody follows an unsafe one. It goes to standard output.
+- A file has exactly one generator line, anywhere in it, and its surge limit is at least its
+  continuous limit. No appliance can be named "Generator".
+- A file with no appliances is safe, and the tool says that there's nothing to switch on.
+- Watts are digits alone, from 0 to 2^63 - 1. Fractions, units and commas are refused.
+- Keywords ignore case, and names that differ only in case count as the same name.
+- A file is UTF-8, with LF or CR LF line endings. A control character within a line is refused, even
+  in a comment, unless it's a tab.
+- `#` with no space after it begins a name, as in `#2 fryer`.
+- Only the first mistake in a file is reported, with its line number.

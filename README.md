@@ -1,3 +1,88 @@
 # Generator Load Checker
 
-Finds an order for switching on a food truck's appliances without overloading its generator.
+Finds an order for switching on a food truck's appliances without overloading its generator, even
+if all the compressors that are on restart at the same instant. If no order works, it says which
+limit is exceeded, by how much, and what to unplug.
+
+## Running it
+
+    stet build -o tmp/loadcheck
+    tmp/loadcheck examples/tacos.txt
+
+The file lists the generator and each appliance, in whole watts:
+
+    # A taco truck. All numbers are watts.
+    Generator: continuous 5000, surge 6500
+
+    Fridge: running 400, starting 1200, compressor
+    Freezer: running 500, starting 1500, compressor
+    Griddle: running 1800, starting 1800, no compressor
+    Exhaust fan: running 600, starting 1800, no compressor
+    Blender: running 700, starting 1400, no compressor
+    Lights: running 150, starting 150, no compressor
+
+- `starting` is the whole load as the appliance starts, so it's at least `running`.
+- Write `compressor` for anything that restarts by itself, and `no compressor` for the rest.
+- Give each appliance its own name. To leave one out, begin its line with `#` and a space.
+
+It prints:
+
+    SAFE in this order. Let each appliance settle before you switch on the next.
+
+    Step  Switch on             Continuous spare  Surge spare
+       1  Exhaust fan                     4400 W       4700 W
+       2  Blender                         3700 W       4500 W
+       3  Fridge (compressor)             3300 W       4000 W
+       4  Freezer (compressor)            2800 W       2500 W
+       5  Griddle                         1000 W        700 W
+       6  Lights                           850 W        550 W
+          Rest of the day                  850 W        550 W
+
+    Surge spare is what's left if all the compressors that are on restart at once.
+
+With `surge 5000` in the file, it prints this instead:
+
+    NOT SAFE in any order.
+
+    The surge limit of 5000 W is exceeded by 950 W.
+    Even in the best order, the load reaches 5950 W
+    when Lights starts just as the compressors that are already on restart.
+
+    Unplug any ONE of these, and check again for the order:
+
+      Appliance             Running  Starting
+      Fridge (compressor)     400 W    1200 W
+      Freezer (compressor)    500 W    1500 W
+      Griddle                1800 W    1800 W
+
+It exits with 0 for a safe order, 1 if there is none, 2 for a mistake in the file or the command
+line, and 3 if the output couldn't be written.
+
+## How it chooses
+
+A compressor may restart at any time, so its starting watts stay reserved once it's on. Any other
+appliance gives back its extra starting watts when it settles. Those that give back the most go
+first, while there's the most room. That takes one sort, and no search.
+
+## What's proved, and what's tested
+
+These are proved of the planner's answers, for any generator and any list of appliances.
+src/safety.stet defines "safe".
+
+- An order that's called safe stays within both limits at every step and for the rest of the day,
+  whichever compressors are stopped, running or restarting.
+- The order has every appliance exactly once.
+- If any order is safe, the planner's is.
+- Each figure for spare capacity, and each overload, is exact for the worst moment. No other order
+  has a smaller overload.
+- An appliance is picked as enough to unplug exactly when the rest of the order is safe without it.
+- When several are picked to unplug, the rest are safe.
+
+These are only tested:
+
+- Reading the file, printing the planner's answers, and the exit codes.
+- That when several appliances are picked to unplug, none of them could have stayed. They aren't
+  always the fewest possible.
+- That the program finishes without a crash, on up to 200,000 appliances.
+
+The tests also compare the planner with trying every order and every set of restarts on small trucks.
