@@ -32,4 +32,6 @@
 - A file is UTF-8, with LF or CR LF line endings. A control character within a line is refused, even
   in a comment, unless it's a tab.
 - `#` with no space after it begins a name, as in `#2 fryer`.
+- A name may have colons and commas, but not one that's followed by watts, as in `: running 400` or
+  `, surge 6500`. That's refused as two lines that have run together.
 - Only the first mistake in a file is reported, with its line number.

@@ -171,6 +171,24 @@ test "bad input exits with 2, and prints no verdict" with scenarios {
   })
 }
 
+test "a lost line break gets no verdict" with scenarios {
+  next = each(
+    "Lights: running 1, starting 1, no compressor",
+    "# old: running 300, starting 900, compressor",
+  )
+  file = """
+    Generator: continuous 5000, surge 6500
+    Fridge: running 400, starting 9200, compressor {next}
+    """
+  with_file(file, () => {
+    expect run_command("truck.txt") == CommandResult {
+      exit_code: 2,
+      stderr: "loadcheck: truck.txt, line 2: "
+        + "this looks like two lines run together, so give each a line of its own\n",
+    }
+  })
+}
+
 test "lost output exits with 3" with scenarios {
   with_file(tacos.utf8_lossy(), () => {
     process = start_command("truck.txt")

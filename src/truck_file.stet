@@ -12,6 +12,7 @@ import ./truck { Appliance, Generator, Truck, Watts }
 pub table Problem   | message: Str {
   not_utf8          | "this isn't UTF-8 text"
   control_character | "this line has a control character in it"
+  joined_lines      | "this looks like two lines run together, so give each a line of its own"
   bad_generator     | "expected a line like \"Generator: continuous 5000, surge 6500\""
   bad_appliance     | "expected a line like \"Fridge: running 700, starting 2200, compressor\""
   bad_compressor    | "an appliance's line has to end with \", compressor\" or \", no compressor\""
@@ -67,11 +68,33 @@ fn parse_line(bytes: [u8]) -> Entry {
   // A comment needs its space, so that "#2 fryer" is an appliance.
   if line.is_empty() or line == "#" or line.starts_with("# ") { return :nothing }
 
+  // A name may have colons, so after a lost line break it would swallow the whole line before it.
+  if has_two_entries(line) { fail Problem.joined_lines }
+
   (label, details) = line.cut_last(':')
   name = unicode.trim(label)
   fields = split_fields(details else "")
   if name.equals_no_case_ascii("generator") { return :generator(parse_generator(fields)) }
   :appliance(parse_appliance(name, fields))
+}
+
+fn has_two_entries(line: Str) -> Bool {
+  (label, some(details)) = line.cut_last(':') else return false
+  has_watts(label) and starts_with_watts(details)
+}
+
+const field_separators = ascii_set(":,")
+
+// Whether the text has a field like "running 400", after a colon or a comma.
+fn has_watts(text: Str) -> Bool {
+  (_, some(fields)) = text.cut_in(field_separators) else return false
+  fields.split_in(field_separators).any(field => starts_with_watts(field))
+}
+
+fn starts_with_watts(field: Str) -> Bool {
+  (keyword, some(amount)) = unicode.trim(field).cut(' ') else return false
+  first = unicode.trim(amount).get(0) else return false
+  first.is_digit() and keyword.lower_ascii() is "running" | "starting" | "continuous" | "surge"
 }
 
 fn split_fields(details: Str) -> List<Text> {

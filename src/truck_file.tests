@@ -29,6 +29,7 @@ test "watts go from zero to the largest Int" {
 
 table BadLine    | text: Str                                       | problem: Problem {
   no_colon       | "a running 1, starting 2, compressor"           | :bad_appliance
+  stray_colon    | "a: running 1, starting: 2, compressor"         | :bad_appliance
   no_name        | ": running 1, starting 2, compressor"           | :bad_appliance
   no_starting    | "a: running 1, compressor"                      | :bad_appliance
   swapped        | "a: starting 2, running 1, compressor"          | :bad_appliance
@@ -64,9 +65,48 @@ test "two appliances can't share a name" {
 expect parse("") fails Mistake { line: none, problem: :no_generator }
 expect parse(['\n', 0xff]) fails Mistake { line: 2, problem: :not_utf8 }
 
-test "one damaged byte never makes an appliance vanish" (position: u8, byte: u8) {
-  var contents = concat([generator_line, "Fridge: running 1, starting 2, compressor\n"])
-  contents[Int(position) % contents.size] = byte
-  truck = parse(contents) catch _ { return }
-  expect truck.appliances.map(each => each.has_compressor) == [true]
+test "a line that has run into the next is refused" {
+  first = each(
+    "Fridge: running 400, starting 9200, compressor",
+    "Café: left :\tRUNNING\t400 ,\u{a0}Starting \u{a0}9200,no compressor",
+    "Fridge running 400, starting 9200, compressor",
+    "Fridge: running 400",
+    "Generator: continuous 1, surge 2",
+    "Generator: continuous 1",
+    "Generator continuous 1, surge 2",
+  )
+  gap = each("", " ", "\t", ", ", ":", "; ")
+  second = each(
+    "Lights: running 1, starting 1, no compressor",
+    "# old: running 300, starting 900, compressor",
+    "Generator: continuous 1, surge 2",
+  )
+
+  expect appliances_in("{first}{gap}{second}") fails Mistake { line: 2, problem: :joined_lines }
+}
+
+test "a name may have colons, commas, numbers and the format's own words" {
+  name = each("Roof: running lights", "Surge 3000 blender", "Fan, continuous", "Air compressor: 2")
+  expect appliances_in("{name}: running 1, starting 2, compressor") == [compressor(name, 1, 2)]
+}
+
+test "one damaged byte never makes an appliance vanish" {
+  ending = each("\n", "\r\n")
+  lines: List<Text> = [
+    "Fridge: running 1, starting 2, compressor",
+    "Generator: continuous 10, surge 20",
+    "Fan: running 3, starting 4, no compressor",
+    "Freezer: running 5, starting 6, compressor",
+  ]
+  file = concat([lines.join(ending), ending])
+
+  for at in 0..file.size {
+    var damaged: List<List<u8>> = [file[..at] + file[at + 1..]]
+    for byte in 0..=255 { damaged.push(file[..at] + [u8(byte)] + file[at + 1..]) }
+
+    for contents in damaged {
+      truck = parse(contents) catch _ { continue }
+      expect truck.appliances.map(each => each.has_compressor) == [true, false, true]
+    }
+  }
 }
