@@ -9,6 +9,9 @@
   owner lets each settle before the next, and that only compressors restart by themselves. Anything
   else that does, such as a water pump, has to be listed as a compressor.
 - **Is a load that's exactly at a limit safe?** We say yes. The tool adds no margin of its own.
+- **Is `# Cold things Fridge: running 400, starting 9200, compressor` a mistake?** It may be an
+  appliance that's left out on purpose, or a comment that has lost its line break, and the two look
+  the same. We leave it out and say so. To refuse it, leaving one out would need a mark of its own.
 
 ## Rules that must always hold
 1. An order that I'm given never overloads my generator, at any step or later in the day, whichever
@@ -34,4 +37,7 @@
 - `#` with no space after it begins a name, as in `#2 fryer`.
 - A name may have colons and commas, but not one that's followed by watts, as in `: running 400` or
   `, surge 6500`. That's refused as two lines that have run together.
+- So is a comment that has watts, and then ends with an appliance's line.
+- Any other comment that has watts gets a line on standard error, which says that they aren't
+  counted. The verdict and the exit code don't change.
 - Only the first mistake in a file is reported, with its line number.

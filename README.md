@@ -23,7 +23,9 @@ The file lists the generator and each appliance, in whole watts:
 
 - `starting` is the whole load as the appliance starts, so it's at least `running`.
 - Write `compressor` for anything that restarts by itself, and `no compressor` for the rest.
-- Give each appliance its own name. To leave one out, begin its line with `#` and a space.
+- Give each appliance its own name. To leave one out, begin its line with `#` and a space. The
+  tool reminds you of each such line on standard error, in case it's an accident.
+- Give each appliance and each comment a line of its own.
 
 It prints:
 

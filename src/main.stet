@@ -27,17 +27,25 @@ fn report_error(exit_code: u8, message: Str) -> u8 {
   io.report(exit_code, "loadcheck: {system.unquoted_line(message)}")
 }
 
+fn warn_of_comment(file: cli.File, line: Int) {
+  message = "{file.text()}, line {line}: this is a comment, so the watts in it aren't counted"
+  Log.line("loadcheck: {system.unquoted_line(message)}")
+}
+
 fn main() -> u8 {
   options = cli.read<Options>("loadcheck") catch e { return cli.report(e) }
   contents = io.read(options.file.path()) catch e {
     return report_error(exit_bad_input, "{e.unquoted()}")
   }
 
-  truck = truck_file.parse(contents) catch mistake {
+  reading = truck_file.parse(contents) catch mistake {
     place = if mistake.line is some(line) { ", line {line}" } else { "" }
     return report_error(exit_bad_input, "{options.file.text()}{place}: {mistake.problem.message}")
   }
 
+  for line in reading.comments_with_watts { warn_of_comment(options.file, line) }
+
+  truck = reading.truck
   plan = planner.best_plan(truck.appliances, truck.generator)
   text = if plan.is_safe() {
     report.safe_order(plan)

@@ -28,17 +28,23 @@ pub table Problem   | message: Str {
 // `line` counts from 1, and is none if no one line is at fault.
 pub data Mistake { line: Int?, problem: Problem }
 
-type Entry = nothing | generator(Generator) | appliance(Appliance)
+// A comment that has run into an appliance's line looks just like an appliance that's left out on
+// purpose. So `comments_with_watts` has the numbers of those lines, for the owner to check.
+pub data Reading { truck: Truck, comments_with_watts: List<Int> }
 
-pub fn parse(contents: [u8]) -> Truck {
+type Entry = nothing | comment_with_watts | generator(Generator) | appliance(Appliance)
+
+pub fn parse(contents: [u8]) -> Reading {
   var generator: Generator? = none
   var appliances = List<Appliance>(), names = Set<Text>()
+  var comments_with_watts = List<Int>()
   without_byte_order_mark = contents.strip_prefix("\u{feff}") else contents
   for index, bytes in without_byte_order_mark.split('\n').list() {
     line = index + 1
     entry = parse_line(bytes) catch problem { fail Mistake { line, problem } }
     match entry {
       :nothing => {}
+      :comment_with_watts => comments_with_watts.push(line)
       :generator(found) => {
         if generator is not none { fail Mistake { line, problem: :second_generator } }
         generator = found
@@ -51,10 +57,12 @@ pub fn parse(contents: [u8]) -> Truck {
     }
   }
 
-  Truck {
+  truck = Truck {
     generator: generator else fail Mistake { line: none, problem: :no_generator },
     appliances,
   }
+
+  Reading { truck, comments_with_watts }
 }
 
 fn parse_line(bytes: [u8]) -> Entry {
@@ -66,7 +74,8 @@ fn parse_line(bytes: [u8]) -> Entry {
   if line.chars.any(char => char.is_unsafe_to_print()) { fail Problem.control_character }
 
   // A comment needs its space, so that "#2 fryer" is an appliance.
-  if line.is_empty() or line == "#" or line.starts_with("# ") { return :nothing }
+  if line.is_empty() or line == "#" { return :nothing }
+  if line.starts_with("# ") { return parse_comment(line) }
 
   // A name may have colons, so after a lost line break it would swallow the whole line before it.
   if has_two_entries(line) { fail Problem.joined_lines }
@@ -76,6 +85,15 @@ fn parse_line(bytes: [u8]) -> Entry {
   fields = split_fields(details else "")
   if name.equals_no_case_ascii("generator") { return :generator(parse_generator(fields)) }
   :appliance(parse_appliance(name, fields))
+}
+
+fn parse_comment(line: Str) -> Entry {
+  // A line that's left out has run into an appliance that isn't.
+  if has_two_entries(line) and line.lower_ascii().ends_with("compressor") {
+    fail Problem.joined_lines
+  }
+
+  if has_watts(line) { :comment_with_watts } else { :nothing }
 }
 
 fn has_two_entries(line: Str) -> Bool {

@@ -3,16 +3,18 @@ import ./samples { compressor, file_for, plain }
 
 const generator_line = "Generator: continuous 10, surge 20\n"
 
-fn appliances_in(lines: Str) -> List<Appliance> { parse("{generator_line}{lines}").appliances }
+fn appliances_in(lines: Str) -> List<Appliance> {
+  parse("{generator_line}{lines}").truck.appliances
+}
 
 test "a truck reads back as it was written" (small: model.SmallTruck) {
-  expect parse(file_for(small.truck())) == small.truck()
+  expect parse(file_for(small.truck())).truck == small.truck()
 }
 
 test "case, spacing, comments, Windows line endings and the generator's place don't matter" {
   text = "\u{feff}# Tacos\r\n\r\n#\r\n Café: left :\tRunning\t1,starting  02 , COMPRESSOR \r\n"
     + "generator:continuous 3,surge 3"
-  expect parse(text)
+  expect parse(text).truck
     == Truck { generator: samples.generator(3, 3), appliances: [compressor("Café: left", 1, 2)] }
 }
 
@@ -85,6 +87,60 @@ test "a line that has run into the next is refused" {
   expect appliances_in("{first}{gap}{second}") fails Mistake { line: 2, problem: :joined_lines }
 }
 
+test "a line that's left out can't take the next appliance with it" {
+  first =
+    each("# Fryer: running 1, starting 1, no compressor", "# Generator: continuous 1, surge 2")
+  expect appliances_in("{first} Fridge: running 1, starting 2, Compressor") fails Mistake {
+    line: 2,
+    problem: :joined_lines,
+  }
+}
+
+test "just the comments that have watts are pointed out" {
+  text = """
+    # Note: running the fan needs 2 people, surge or not
+    # Cold things Fridge: running 400, starting 9200, compressor
+    Generator: continuous 10, surge 20
+    # Fryer: running 1, starting 1, no compressor (broken: ask Sam)
+    # In winter: running 300. In summer: running 400.
+    """
+  expect parse(text).comments_with_watts == [2, 4, 5]
+}
+
+table Line  | text: Str   | running: Int {
+  blank     | ""          | 0
+  bare_mark | "#"         | 0
+  comment   | "# Aboard:" | 0
+  left_out  | "# Fryer: running 8, starting 8, no compressor" | 0
+  fridge    | "Fridge: running 1, starting 9, compressor" | 1
+  fan       | "Roof: fan:RUNNING\t2 ,starting 9,no compressor" | 2
+  numbered  | "#2 fryer: running 4, starting 9, no compressor" | 4
+}
+
+test "whichever line breaks are lost, every appliance is counted or its line is pointed out" {
+  gap = each("", " ", "\r", ", ")
+  first = each(Line.all)
+  for second in Line.all {
+    for third in Line.all { expect_nothing_lost([first, second, third], gap) }
+  }
+}
+
+fn expect_nothing_lost(lines: [Line], gap: Str) {
+  joined = lines.map(line => line.text).join(gap)
+  reading = parse("{generator_line}{joined}") catch mistake {
+    expect mistake.line == 2
+    return
+  }
+
+  if reading.comments_with_watts == [2] { return }
+
+  // If the fryer's "# " no longer begins the line, it's part of a name, and the fryer is counted.
+  is_comment = joined.trim().starts_with("# ")
+  extra = if lines.has(:left_out) and not is_comment { 8 } else { 0 }
+  counted = reading.truck.appliances.sum(each => each.running)
+  expect counted == lines.sum(line => line.running) + extra
+}
+
 test "a name may have colons, commas, numbers and the format's own words" {
   name = each("Roof: running lights", "Surge 3000 blender", "Fan, continuous", "Air compressor: 2")
   expect appliances_in("{name}: running 1, starting 2, compressor") == [compressor(name, 1, 2)]
@@ -105,8 +161,8 @@ test "one damaged byte never makes an appliance vanish" {
     for byte in 0..=255 { damaged.push(file[..at] + [u8(byte)] + file[at + 1..]) }
 
     for contents in damaged {
-      truck = parse(contents) catch _ { continue }
-      expect truck.appliances.map(each => each.has_compressor) == [true, false, true]
+      reading = parse(contents) catch _ { continue }
+      expect reading.truck.appliances.map(each => each.has_compressor) == [true, false, true]
     }
   }
 }
