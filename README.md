@@ -77,7 +77,9 @@ src/safety.stet defines "safe".
 - If any order is safe, the planner's is.
 - Each figure for spare capacity, and each overload, is exact for the worst moment. No other order
   has a smaller overload.
-- An appliance is picked as enough to unplug exactly when the rest of the order is safe without it.
+- An appliance is listed as enough to unplug exactly when some order of the rest is safe.
+- Several are picked to unplug exactly when, whichever one appliance is left out, no order of the
+  rest is safe.
 - When several are picked to unplug, the rest are safe.
 
 These are only tested:

@@ -1,5 +1,7 @@
 // Chooses the order for switching appliances on, and works out the spare capacity at each step.
-import ./safety { is_safe, restart_load, running_load, runs_within, starting_load, surges_within }
+import ./safety {
+  is_impossible, is_safe, restart_load, running_load, runs_within, starting_load, surges_within,
+}
 import ./truck { Appliance, Generator, Load, Watts }
 
 part proofs/planner
@@ -93,9 +95,12 @@ pub fn best_plan(appliances: [Appliance], generator: Generator) -> Plan {
   claim is_permutation(result.order, appliances)
   claim has_true_figures(result, generator)
   claim result.is_safe() == is_safe(result.order, generator)
+  claim result.is_safe() != is_impossible(appliances, generator)
   claim releases_most_first(result.order)
 
-  measure(best_order(appliances), generator)
+  order = best_order(appliances)
+  proof sorted_order_decides(order, appliances, generator)
+  measure(order, generator)
 }
 
 // A setup is never called impossible when some order would work.

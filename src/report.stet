@@ -1,6 +1,6 @@
 // Words a plan for the truck's owner.
 import unicode
-import ./planner { Plan, Spare, has_true_figures }
+import ./planner { Plan, Spare, has_true_figures, releases_most_first }
 import ./truck { Appliance, Generator, Load }
 import ./unplug
 
@@ -35,7 +35,7 @@ pub fn safe_order(plan: Plan) -> Text {
 // This leaves out the order, so that nobody follows one that isn't safe.
 pub fn refusal(plan: Plan, generator: Generator) -> Text {
   require not plan.is_safe()
-  proved require has_true_figures(plan, generator)
+  proved require has_true_figures(plan, generator), releases_most_first(plan.order)
 
   var text = "NOT SAFE in any order.\n"
   if plan.least.continuous < 0 {
@@ -72,20 +72,15 @@ fn worst_moment(plan: Plan) -> Text {
 }
 
 fn advice(plan: Plan, generator: Generator) -> Text {
-  proved require has_true_figures(plan, generator)
+  proved require has_true_figures(plan, generator), releases_most_first(plan.order)
 
-  var choices = List<Appliance>()
-  for at, is_enough in unplug.is_enough_alone(plan, generator) {
-    if is_enough { choices.push(plan.order[at]) }
-  }
-
-  if choices.is_empty() {
-    return "\nUnplugging just one appliance isn't enough. Here is one choice that works.\n"
+  match unplug.advise(plan, generator) {
+    :any_one(choices) =>
+      "\nUnplug any ONE of these, and check again for the order:\n\n" + appliance_table(choices)
+    :all(split) => "\nUnplugging just one appliance isn't enough. Here is one choice that works.\n"
       + "Unplug ALL of these, and check again for the order:\n\n"
-      + appliance_table(unplug.keep_what_fits(plan.order, generator).unplugged)
+      + appliance_table(split.unplugged)
   }
-
-  "\nUnplug any ONE of these, and check again for the order:\n\n" + appliance_table(choices)
 }
 
 fn appliance_table(appliances: [Appliance]) -> Text {

@@ -31,6 +31,13 @@ pub spec fn is_safe(order: [Appliance], generator: Generator) -> Bool {
   runs_within(order, generator.continuous) and surges_within(order, generator.surge)
 }
 
+// Whether these appliances overload the generator in whatever order they're switched on.
+pub spec fn is_impossible(appliances: [Appliance], generator: Generator) -> Bool {
+  every order: [Appliance] {
+    not (is_permutation(order, appliances) and is_safe(order, generator))
+  }
+}
+
 // What an appliance that has been switched on is doing at one instant.
 pub type Activity = stopped | running | starting
 

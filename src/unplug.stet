@@ -1,11 +1,55 @@
 // Works out what the owner can unplug to make an overloaded truck safe.
-import ./planner { Plan, has_true_figures, reserved }
-import ./safety { is_safe, restart_load, running_load, starting_load, surges_within }
+import ./planner { Plan, has_true_figures, releases_most_first, reserved, sorted_order_decides }
+import ./safety { is_impossible, is_safe, restart_load, running_load, starting_load, surges_within }
 import ./truck { Appliance, Generator, Load }
+
+// Unplug any one of these appliances, or all of them.
+pub type Advice = any_one(List<Appliance>) | all(Split)
+
+pub fn advise(plan: Plan, generator: Generator) -> Advice {
+  proved require has_true_figures(plan, generator), releases_most_first(plan.order)
+
+  // "Unplugging just one appliance isn't enough" is said exactly when it's true of every order.
+  claim (result is :all(_))
+    == every at in 0..plan.order.size { is_impossible(plan.order.without(at), generator) }
+
+  // Each choice is enough, and each appliance that's enough is a choice.
+  claim if result is :any_one(choices) {
+    every choice in choices {
+      any at in 0..plan.order.size {
+        plan.order[at] == choice and not is_impossible(plan.order.without(at), generator)
+      }
+    }
+  }
+
+  claim if result is :any_one(choices) {
+    every at in 0..plan.order.size {
+      choices.has(plan.order[at]) or is_impossible(plan.order.without(at), generator)
+    }
+  }
+
+  claim if result is :all(split) {
+    is_permutation(split.kept + split.unplugged, plan.order) and is_safe(split.kept, generator)
+  }
+
+  is_enough = is_enough_alone(plan, generator)
+  prove every at in 0..plan.order.size {
+    is_enough[at] != is_impossible(plan.order.without(at), generator)
+  } by {
+    rest_needs_no_new_order(plan.order, generator, at)
+  }
+
+  var choices = List<Appliance>()
+  for at, appliance in plan.order {
+    if is_enough[at] { choices.push(appliance) }
+  }
+
+  if choices.is_empty() { :all(keep_what_fits(plan.order, generator)) } else { :any_one(choices) }
+}
 
 // Says, for each appliance in the plan's order, whether the rest are safe without it. Leaving one
 // out does nothing for the steps before it, and gives what it reserved to all that comes after.
-pub fn is_enough_alone(plan: Plan, generator: Generator) -> List<Bool> {
+fn is_enough_alone(plan: Plan, generator: Generator) -> List<Bool> {
   proved require has_true_figures(plan, generator)
   claim result.size == plan.order.size
   claim every at in 0..result.size { result[at] == is_safe(plan.order.without(at), generator) }
@@ -37,7 +81,7 @@ pub data Split { kept: List<Appliance>, unplugged: List<Appliance> }
 
 // Goes through the order, and keeps each appliance that still fits. Given the planner's order, none
 // of the unplugged ones could be added back, though another choice might unplug fewer.
-pub fn keep_what_fits(order: [Appliance], generator: Generator) -> Split {
+fn keep_what_fits(order: [Appliance], generator: Generator) -> Split {
   claim is_permutation(result.kept + result.unplugged, order)
   claim is_safe(result.kept, generator)
 
@@ -77,4 +121,12 @@ proof fn safe_without(order: [Appliance], generator: Generator, at: Int) {
   prove every step in at + 1..order.size {
     starting_load(order, step) - reserved(order[at]) == starting_load(rest, step - 1)
   }
+}
+
+// The best order is still the best with one appliance left out, since it's still sorted.
+proof fn rest_needs_no_new_order(order: [Appliance], generator: Generator, at: Int) {
+  require releases_most_first(order), 0 <= at < order.size
+  claim is_safe(order.without(at), generator) != is_impossible(order.without(at), generator)
+
+  sorted_order_decides(order.without(at), order.without(at), generator)
 }

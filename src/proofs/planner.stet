@@ -43,3 +43,21 @@ proof fn sorted_order_is_best(sorted: [Appliance], other: [Appliance], limit: In
     prove reserved_by_group(sorted[..step + 1], amount) <= reserved_by_group(sorted, amount)
   }
 }
+
+// So the sorted order speaks for all of them.
+pub proof fn sorted_order_decides(
+  sorted: [Appliance],
+  appliances: [Appliance],
+  generator: Generator,
+) {
+  require releases_most_first(sorted), is_permutation(sorted, appliances)
+  claim is_safe(sorted, generator) != is_impossible(appliances, generator)
+
+  prove every other: [Appliance] {
+    if is_permutation(other, appliances) and is_safe(other, generator) {
+      is_safe(sorted, generator)
+    }
+  } by {
+    sorted_order_is_best(sorted, other, generator.surge)
+  }
+}
