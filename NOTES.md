@@ -27,6 +27,8 @@
 - Appliances that give back the same watts after starting keep the file's order. Every compressor
   gives back none, so compressors come after all the other appliances that surge.
 - A refusal prints no order, so that nobody follows an unsafe one. It goes to standard output.
+- If several steps reach the highest load, a refusal names the first. Both lists of what to unplug
+  follow the best order, and the list of several keeps each appliance that still fits in its turn.
 - A file has exactly one generator line, anywhere in it, and its surge limit is at least its
   continuous limit. No appliance can be named "Generator".
 - A file with no appliances is safe, and the tool says that there's nothing to switch on.

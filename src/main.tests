@@ -1,7 +1,9 @@
 // These tests run the real main on a simulated machine.
 import server/scenarios { CommandResult, run_command, start_command }
+import ./expected_output
 import ./model
-import ./samples
+import ./samples { compressor, generator, plain }
+import ./truck { Truck }
 
 const tacos: [u8] = embed "../examples/tacos.txt"
 
@@ -158,6 +160,75 @@ test "the verdict and the overloads agree with trying every order" (small: model
   })
 }
 
+fn run_on(truck: Truck) -> CommandResult {
+  scenarios.write_file("truck.txt", samples.file_for(truck))
+  run_command("truck.txt")
+}
+
+// Compares the whole output with the model's, and then does what any refusal says.
+fn expect_right_answer(truck: Truck) {
+  run = run_on(truck)
+  is_possible = model.some_order_works(truck.appliances, truck.generator)
+  expect expected_output.without_padding(run.stdout) == expected_output.for_truck(truck)
+  expect run.exit_code == if is_possible { 0 } else { 1 }
+  expect run.stderr == ""
+  if not is_possible { expect_advice_works(truck, run.stdout) }
+}
+
+fn expect_advice_works(truck: Truck, refusal: Str) {
+  (_, some(rows)) = refusal.cut_text("Starting\n") else panic("a refusal lists what to unplug")
+  names = rows.lines().map(row => "{row.trim().cut(' ').0}")
+  choices: List<List<Text>> = if refusal.contains("any ONE") {
+    names.map(name => [name])
+  } else {
+    [names]
+  }
+
+  expect not names.is_empty()
+  for unplugged in choices {
+    rest = truck.appliances.filter(each => not unplugged.has(each.name))
+    expect run_on(Truck { ..truck, appliances: rest }).exit_code == 0
+  }
+}
+
+test "the whole output agrees with trying every order" (small: model.SmallTruck) with scenarios {
+  with_file("", () => expect_right_answer(small.truck()))
+}
+
+// Drawn limits are seldom high enough for a full truck, or within a watt of what it needs.
+test "the whole output is right at each limit, and a watt below it" (small: model.SmallTruck)
+    with scenarios {
+  appliances = small.truck().appliances
+  running = appliances.sum(each => each.running)
+  peak = model.lowest_peak(appliances)
+  with_file("", () => {
+    for continuous in [running, running - 1] {
+      for surge in [peak, peak - 1] {
+        if 0 <= continuous <= surge {
+          expect_right_answer(Truck { generator: generator(continuous, surge), appliances })
+        }
+      }
+    }
+  })
+}
+
+// These reach each wording of the worst moment with both lists of what to unplug, whatever is
+// drawn.
+test "the whole output is right under every small generator" with scenarios {
+  appliances = each(
+    [compressor("a", 1, 3), plain("b", 2, 2), plain("c", 1, 4), compressor("d", 0, 1)],
+    [compressor("a", 1, 1), plain("b", 1, 6), plain("c", 1, 6), plain("d", 0, 5)],
+    [plain("a", 1, 1), compressor("b", 1, 2), plain("c", 1, 7), plain("d", 1, 3)],
+  )
+  with_file("", () => {
+    for continuous in 0..=4 {
+      for surge in continuous..=7 {
+        expect_right_answer(Truck { generator: generator(continuous, surge), appliances })
+      }
+    }
+  })
+}
+
 test "bad input exits with 2, and prints no verdict" with scenarios {
   with_file("\nGenerator: continuous 2, surge 1", () => {
     expect run_command("truck.txt") == CommandResult {
@@ -168,6 +239,16 @@ test "bad input exits with 2, and prints no verdict" with scenarios {
     expect run_command("other.txt")
       == CommandResult { exit_code: 2, stderr: "loadcheck: other.txt: no such file or folder\n" }
     expect run_command("").exit_code == 2
+  })
+}
+
+test "a mistake that's on no one line has no line number" with scenarios {
+  with_file("Fan: running 1, starting 1, no compressor", () => {
+    expect run_command("truck.txt") == CommandResult {
+      exit_code: 2,
+      stderr: "loadcheck: truck.txt: "
+        + "there's no line like \"Generator: continuous 5000, surge 6500\"\n",
+    }
   })
 }
 

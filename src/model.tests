@@ -21,7 +21,7 @@ pub fn SmallTruck.truck(self) -> Truck {
 }
 
 // The highest draw of these appliances, over every choice of compressors that restart.
-fn highest_draw(on: [Appliance]) -> Int {
+pub fn highest_draw(on: [Appliance]) -> Int {
   var highest = 0
   for choice in 0..1 << on.size {
     var draw = 0
@@ -36,11 +36,13 @@ fn highest_draw(on: [Appliance]) -> Int {
   highest
 }
 
+pub fn step_peak(order: [Appliance], at: Int) -> Int {
+  highest_draw(order[..at]) + order[at].starting
+}
+
 pub fn peak(order: [Appliance]) -> Int {
   var highest = highest_draw(order)
-  for at, each in order {
-    highest = max(highest, highest_draw(order[..at]) + each.starting)
-  }
+  for at in 0..order.size { highest = max(highest, step_peak(order, at)) }
 
   highest
 }
@@ -63,4 +65,20 @@ pub fn lowest_peak(appliances: [Appliance]) -> Int {
 pub fn some_order_works(appliances: [Appliance], generator: Generator) -> Bool {
   appliances.sum(each => each.running) <= generator.continuous
     and lowest_peak(appliances) <= generator.surge
+}
+
+// The order that README.md and NOTES.md describe: next is whatever gives back the most, and the
+// first in the file if there's a tie.
+pub fn described_order(appliances: [Appliance]) -> List<Appliance> {
+  var waiting = copy appliances, order = List<Appliance>()
+  while waiting.map(each => given_back(each)).max() is some(most) {
+    order += waiting.filter(each => given_back(each) == most)
+    waiting.retain(each => given_back(each) < most)
+  }
+
+  order
+}
+
+fn given_back(appliance: Appliance) -> Int {
+  if appliance.has_compressor { 0 } else { appliance.starting - appliance.running }
 }

@@ -1,0 +1,92 @@
+// Works out all that the program should print for a small truck, from the slow model alone.
+import ./model { highest_draw, some_order_works, step_peak }
+import ./truck { Appliance, Generator, Truck }
+
+// Leaves one space between words. The tests on fixed trucks check how the columns line up.
+pub fn without_padding(output: Str) -> Text {
+  output.split('\n').map(line => line.words().list().join(" ")).join("\n")
+}
+
+pub fn for_truck(truck: Truck) -> Text {
+  order = model.described_order(truck.appliances)
+  expect model.peak(order) == model.lowest_peak(truck.appliances)
+
+  if order.is_empty() { return "There are no appliances to switch on.\n" }
+  if some_order_works(order, truck.generator) { return safe_order(order, truck.generator) }
+
+  "NOT SAFE in any order.\n" + overloads(order, truck.generator) + advice(order, truck.generator)
+}
+
+fn label(appliance: Appliance) -> Text {
+  appliance.name + if appliance.has_compressor { " (compressor)" } else { "" }
+}
+
+fn safe_order(order: [Appliance], generator: Generator) -> Text {
+  var text = "SAFE in this order. Let each appliance settle before you switch on the next.\n\n"
+  text += "Step Switch on Continuous spare Surge spare\n"
+  for at, appliance in order {
+    continuous = generator.continuous - order[..at + 1].sum(each => each.running)
+    text += "{at + 1} {label(appliance)} {continuous} W {generator.surge - step_peak(order, at)} W\n"
+  }
+
+  all_day = generator.continuous - order.sum(each => each.running)
+  text += "Rest of the day {all_day} W {generator.surge - highest_draw(order)} W\n"
+  text + "\nSurge spare is what's left if all the compressors that are on restart at once.\n"
+}
+
+fn overloads(order: [Appliance], generator: Generator) -> Text {
+  Generator { continuous, surge } = generator
+  var text = ""
+  running = order.sum(each => each.running)
+  if running > continuous {
+    text += "\nThe continuous limit of {continuous} W is exceeded by {running - continuous} W.\n"
+    text += "With everything running, the load is {running} W.\n"
+  }
+
+  peak = model.lowest_peak(order)
+  if peak > surge {
+    text += "\nThe surge limit of {surge} W is exceeded by {peak - surge} W.\n"
+    text += "Even in the best order, the load reaches {peak} W\n"
+    text += "when {first_moment_at(peak, order)}.\n"
+  }
+
+  text
+}
+
+fn first_moment_at(peak: Int, order: [Appliance]) -> Text {
+  var company = ", with nothing else on", has_compressor_on = false
+  for at, appliance in order {
+    if step_peak(order, at) == peak { return "{appliance.name} starts{company}" }
+
+    has_compressor_on = has_compressor_on or appliance.has_compressor
+    company = if has_compressor_on {
+      " just as the compressors that are already on restart"
+    } else {
+      " with other appliances already running"
+    }
+  }
+
+  panic("no step reaches the peak")
+}
+
+fn advice(order: [Appliance], generator: Generator) -> Text {
+  choices =
+    order.filter(choice => some_order_works(order.filter(each => each != choice), generator))
+  if not choices.is_empty() {
+    return "\nUnplug any ONE of these, and check again for the order:\n\n" + listing(choices)
+  }
+
+  var kept = List<Appliance>(), unplugged = List<Appliance>()
+  for each in order {
+    if some_order_works(kept + [each], generator) { kept.push(each) } else { unplugged.push(each) }
+  }
+
+  "\nUnplugging just one appliance isn't enough. Here is one choice that works.\n"
+    + "Unplug ALL of these, and check again for the order:\n\n"
+    + listing(unplugged)
+}
+
+fn listing(appliances: [Appliance]) -> Text {
+  "Appliance Running Starting\n"
+    + appliances.map(each => "{label(each)} {each.running} W {each.starting} W\n").join("")
+}
