@@ -6,6 +6,7 @@ import io
 import system
 import ./planner
 import ./report
+import ./safety { is_impossible, is_safe }
 import ./truck_file
 
 // Finds an order for switching on a food truck's appliances without overloading its generator.
@@ -33,6 +34,38 @@ fn warn_of_comment(file: cli.File, line: Int) {
 }
 
 fn main() -> u8 {
+  // Each verdict is about the whole truck that was read from the file.
+  claim before report.safe_order(shown) {
+    last truck_file.parse returned file
+      and is_permutation(shown.order, file.truck.appliances)
+      and is_safe(shown.order, file.truck.generator)
+      and planner.has_true_figures(shown, file.truck.generator)
+  }
+
+  claim before report.refusal(refused, limits) {
+    last truck_file.parse returned file
+      and is_permutation(refused.order, file.truck.appliances)
+      and limits == file.truck.generator
+      and is_impossible(file.truck.appliances, limits)
+  }
+
+  // Once a truck has been read, the exit code gives the verdict, unless the output is lost.
+  claim every truck_file.parse(_) returned file {
+    result
+      == if not io.write_stdout returned _ {
+        exit_lost_output
+      } else if is_impossible(file.truck.appliances, file.truck.generator) {
+        exit_not_safe
+      } else {
+        exit_safe
+      }
+  }
+
+  // A file with a mistake gets no verdict.
+  claim if (truck_file.parse failed truck_file.Mistake) {
+    result == exit_bad_input and io.write_stdout never called
+  }
+
   options = cli.read<Options>("loadcheck") catch e { return cli.report(e) }
   contents = io.read(options.file.path()) catch e {
     return report_error(exit_bad_input, "{e.unquoted()}")

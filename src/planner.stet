@@ -97,6 +97,7 @@ pub fn best_plan(appliances: [Appliance], generator: Generator) -> Plan {
   claim result.is_safe() == is_safe(result.order, generator)
   claim result.is_safe() != is_impossible(appliances, generator)
   claim releases_most_first(result.order)
+  claim never panics
 
   order = best_order(appliances)
   proof sorted_order_decides(order, appliances, generator)

@@ -34,12 +34,39 @@ pub data Reading { truck: Truck, comments_with_watts: List<Int> }
 
 type Entry = nothing | comment_with_watts | generator(Generator) | appliance(Appliance)
 
+spec fn lines_in(contents: [u8]) -> [[u8]] {
+  (contents.strip_prefix("\u{feff}") else contents).parts('\n')
+}
+
+spec fn is_kept(entry: Entry, generator: Generator?, appliances: [Appliance]) -> Bool {
+  match entry {
+    :appliance(listed) => appliances.has(listed)
+    :generator(listed) => generator == listed
+    :nothing | :comment_with_watts => true
+  }
+}
+
 pub fn parse(contents: [u8]) -> Reading {
+  // Each line is read once, in turn.
+  claim before parse_line(next) { lines_in(contents).get(parse_line.calls.size) == next }
+  claim if succeeds { parse_line.calls.size == lines_in(contents).size }
+
+  // A mistake on any line refuses the whole file. Otherwise the truck has what each line lists.
+  claim if (parse_line failed Problem) { fails }
+  claim if succeeds {
+    every parse_line(_) returned listed {
+      is_kept(listed, result.truck.generator, result.truck.appliances)
+    }
+  }
+
   var generator: Generator? = none
   var appliances = List<Appliance>(), names = Set<Text>()
   var comments_with_watts = List<Int>()
   without_byte_order_mark = contents.strip_prefix("\u{feff}") else contents
   for index, bytes in without_byte_order_mark.split('\n').list() {
+    invariant parse_line.calls.size == index
+    invariant every parse_line(_) returned listed { is_kept(listed, generator, appliances) }
+
     line = index + 1
     entry = parse_line(bytes) catch problem { fail Mistake { line, problem } }
     match entry {

@@ -8,6 +8,7 @@ pub type Advice = any_one(List<Appliance>) | all(Split)
 
 pub fn advise(plan: Plan, generator: Generator) -> Advice {
   proved require has_true_figures(plan, generator), releases_most_first(plan.order)
+  claim never panics
 
   // "Unplugging just one appliance isn't enough" is said exactly when it's true of every order.
   claim (result is :all(_))
