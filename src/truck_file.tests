@@ -73,6 +73,7 @@ test "a line that has run into the next is refused" {
     "Café: left :\tRUNNING\t400 ,\u{a0}Starting \u{a0}9200,no compressor",
     "Fridge running 400, starting 9200, compressor",
     "Fridge: running 400",
+    "Fridge:  running   400,  starting  9200,  compressor",
     "Generator: continuous 1, surge 2",
     "Generator: continuous 1",
     "Generator continuous 1, surge 2",
