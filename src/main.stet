@@ -34,6 +34,8 @@ fn warn_of_comment(file: cli.File, line: Int) {
 }
 
 fn main() -> u8 {
+  claim never panics
+
   // Each verdict is about the whole truck that was read from the file.
   claim before report.safe_order(shown) {
     last truck_file.parse returned file

@@ -1,6 +1,8 @@
 // Words a plan for the truck's owner.
 import unicode
-import ./planner { Plan, Spare, has_true_figures, releases_most_first }
+import ./planner {
+  Plan, Spare, has_true_figures, least_is_at_a_step, loads_fit, releases_most_first,
+}
 import ./truck { Appliance, Generator, Load }
 import ./unplug
 
@@ -36,6 +38,9 @@ pub fn safe_order(plan: Plan) -> Text {
 pub fn refusal(plan: Plan, generator: Generator) -> Text {
   require not plan.is_safe()
   proved require has_true_figures(plan, generator), releases_most_first(plan.order)
+
+  proof loads_fit(plan, generator)
+  proof least_is_at_a_step(plan, generator)
 
   var text = "NOT SAFE in any order.\n"
   if plan.least.continuous < 0 {

@@ -61,3 +61,27 @@ pub proof fn sorted_order_decides(
     sorted_order_is_best(sorted, other, generator.surge)
   }
 }
+
+// The last step peaks at least as high as the rest of the day, so an overload is at its worst at
+// one of the steps.
+pub proof fn least_is_at_a_step(plan: Plan, generator: Generator) {
+  require has_true_figures(plan, generator)
+  claim if plan.least.surge < 0 {
+    any step in plan.steps { step.surge == plan.least.surge }
+  }
+
+  prove if plan.order.size > 0 {
+    restart_load(plan.order) <= starting_load(plan.order, plan.order.size - 1)
+  }
+}
+
+// The loads that a refusal prints are far too small to overflow a Load.
+pub proof fn loads_fit(plan: Plan, generator: Generator) {
+  require has_true_figures(plan, generator)
+  claim generator.continuous - plan.least.continuous <= plan.order.size * Int.max_value()
+  claim generator.surge - plan.least.surge <= plan.order.size * Int.max_value()
+
+  prove every step in 0..plan.order.size {
+    restart_load(plan.order[..step]) <= step * Int.max_value()
+  }
+}
