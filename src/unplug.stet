@@ -1,7 +1,11 @@
 // Works out what the owner can unplug to make an overloaded truck safe.
-import ./planner { Plan, has_true_figures, releases_most_first, reserved, sorted_order_decides }
+import ./planner {
+  Plan, has_true_figures, releases_most_first, reserved, sorted_order_decides, still_sorted,
+}
 import ./safety { is_impossible, is_safe, restart_load, running_load, starting_load, surges_within }
 import ./truck { Appliance, Generator, Load }
+
+part proofs/unplug
 
 // Unplug any one of these appliances, or all of them.
 pub type Advice = any_one(List<Appliance>) | all(Split)
@@ -29,9 +33,12 @@ pub fn advise(plan: Plan, generator: Generator) -> Advice {
     }
   }
 
+  // Unplugging them all is enough, and no one of them could have stayed.
   claim if result is :all(split) {
     is_permutation(split.kept + split.unplugged, plan.order) and is_safe(split.kept, generator)
   }
+
+  claim if result is :all(split) { none_could_stay(split.unplugged, split.kept, generator) }
 
   is_enough = is_enough_alone(plan, generator)
   prove every at in 0..plan.order.size {
@@ -80,11 +87,17 @@ fn is_enough_alone(plan: Plan, generator: Generator) -> List<Bool> {
 
 pub data Split { kept: List<Appliance>, unplugged: List<Appliance> }
 
-// Goes through the order, and keeps each appliance that still fits. Given the planner's order, none
-// of the unplugged ones could be added back, though another choice might unplug fewer.
+spec fn none_could_stay(unplugged: [Appliance], kept: [Appliance], generator: Generator) -> Bool {
+  every each in unplugged { is_impossible(kept + [each], generator) }
+}
+
+// Goes through the order, and keeps each appliance that still fits. Another choice might unplug
+// fewer.
 fn keep_what_fits(order: [Appliance], generator: Generator) -> Split {
+  proved require releases_most_first(order)
   claim is_permutation(result.kept + result.unplugged, order)
   claim is_safe(result.kept, generator)
+  claim none_could_stay(result.unplugged, result.kept, generator)
 
   var kept = List<Appliance>(), unplugged = List<Appliance>()
   var continuous_spare: Load = generator.continuous, surge_spare: Load = generator.surge
@@ -93,41 +106,27 @@ fn keep_what_fits(order: [Appliance], generator: Generator) -> Split {
     invariant continuous_spare == generator.continuous - running_load(kept)
     invariant surge_spare == generator.surge - restart_load(kept)
     invariant is_safe(kept, generator)
+    invariant none_could_stay(unplugged, kept, generator)
+    invariant releases_most_first(kept)
+    invariant every each in kept { order[..at].has(each) }
+
+    proof still_sorted(order, at, kept)
 
     if appliance.running <= continuous_spare and appliance.starting <= surge_spare {
+      prove every each in unplugged { is_impossible(kept + [appliance] + [each], generator) } by {
+        more_never_helps(kept + [each], appliance, kept + [appliance] + [each], generator)
+      }
+
       kept.push(appliance)
       continuous_spare -= appliance.running
       surge_spare -= reserved(appliance)
     } else {
+      prove starting_load(kept + [appliance], kept.size) == restart_load(kept) + appliance.starting
+      prove not is_safe(kept + [appliance], generator)
+      proof sorted_order_decides(kept + [appliance], kept + [appliance], generator)
       unplugged.push(appliance)
     }
   }
 
   Split { kept, unplugged }
-}
-
-// Leaving one appliance out lightens just the steps after it, and the rest of the day.
-proof fn safe_without(order: [Appliance], generator: Generator, at: Int) {
-  require 0 <= at < order.size
-  claim is_safe(order.without(at), generator)
-    == (running_load(order) - order[at].running <= generator.continuous
-      and restart_load(order) - reserved(order[at]) <= generator.surge
-      and (every step in 0..at { starting_load(order, step) <= generator.surge })
-      and every step in at + 1..order.size {
-        starting_load(order, step) - reserved(order[at]) <= generator.surge
-      })
-
-  rest = order.without(at)
-
-  prove every step in at + 1..order.size {
-    starting_load(order, step) - reserved(order[at]) == starting_load(rest, step - 1)
-  }
-}
-
-// The best order is still the best with one appliance left out, since it's still sorted.
-proof fn rest_needs_no_new_order(order: [Appliance], generator: Generator, at: Int) {
-  require releases_most_first(order), 0 <= at < order.size
-  claim is_safe(order.without(at), generator) != is_impossible(order.without(at), generator)
-
-  sorted_order_decides(order.without(at), order.without(at), generator)
 }

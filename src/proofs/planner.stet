@@ -85,3 +85,12 @@ pub proof fn loads_fit(plan: Plan, generator: Generator) {
     restart_load(plan.order[..step]) <= step * Int.max_value()
   }
 }
+
+// Appliances that are picked from the sorted order in turn are sorted too.
+pub proof fn still_sorted(order: [Appliance], at: Int, picked: [Appliance]) {
+  require releases_most_first(order), releases_most_first(picked), 0 <= at < order.size
+  require every each in picked { order[..at].has(each) }
+  claim releases_most_first(picked + [order[at]])
+
+  prove every each in picked { released(each) >= released(order[at]) }
+}
