@@ -45,8 +45,6 @@ fn measure(take order: List<Appliance>, generator: Generator) -> Plan {
   var settled = Spare { continuous: generator.continuous, surge: generator.surge }
   var least_surge = settled.surge
   for at, appliance in order {
-    invariant settled.continuous == generator.continuous - running_load(order[..at])
-
     // Between steps, the surge spare already allows for every compressor that's on.
     invariant settled.surge == generator.surge - restart_load(order[..at])
 
@@ -112,8 +110,6 @@ pub proof fn finds_an_order_if_any_works(
 ) {
   require is_permutation(other, appliances), is_safe(other, generator)
   claim best_plan(appliances, generator).is_safe()
-
-  no_order_needs_less(appliances, generator, other, generator.continuous, generator.surge)
 }
 
 // A refusal never overstates an overload: whatever limits another order stays within, they're at

@@ -64,7 +64,6 @@ pub fn parse(contents: [u8]) -> Reading {
   var comments_with_watts = List<Int>()
   without_byte_order_mark = contents.strip_prefix("\u{feff}") else contents
   for index, bytes in without_byte_order_mark.split('\n').list() {
-    invariant parse_line.calls.size == index
     invariant every parse_line(_) returned listed { is_kept(listed, generator, appliances) }
 
     line = index + 1

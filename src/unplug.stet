@@ -105,10 +105,11 @@ fn keep_what_fits(order: [Appliance], generator: Generator) -> Split {
     invariant is_permutation(kept + unplugged, order[..at])
     invariant continuous_spare == generator.continuous - running_load(kept)
     invariant surge_spare == generator.surge - restart_load(kept)
-    invariant is_safe(kept, generator)
     invariant none_could_stay(unplugged, kept, generator)
+
+    // What's kept is safe, and sorted. So an appliance that doesn't fit last fits nowhere.
+    invariant is_safe(kept, generator)
     invariant releases_most_first(kept)
-    invariant every each in kept { order[..at].has(each) }
 
     proof still_sorted(order, at, kept)
 
@@ -122,7 +123,6 @@ fn keep_what_fits(order: [Appliance], generator: Generator) -> Split {
       surge_spare -= reserved(appliance)
     } else {
       prove starting_load(kept + [appliance], kept.size) == restart_load(kept) + appliance.starting
-      prove not is_safe(kept + [appliance], generator)
       proof sorted_order_decides(kept + [appliance], kept + [appliance], generator)
       unplugged.push(appliance)
     }

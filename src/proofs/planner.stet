@@ -36,6 +36,8 @@ proof fn sorted_order_is_best(sorted: [Appliance], other: [Appliance], limit: In
   prove every step in 0..sorted.size { starting_load(sorted, step) <= limit } by {
     amount = released(sorted[step])
     last_of_group_peaks(other, amount, limit, other.size)
+
+    // The group reserves the same watts in both orders.
     prove reserved_by_group(sorted, amount) == reserved_by_group(other, amount)
     prove restart_load(sorted[..step + 1]) == reserved_by_group(sorted[..step + 1], amount)
 
@@ -91,6 +93,4 @@ pub proof fn still_sorted(order: [Appliance], at: Int, picked: [Appliance]) {
   require releases_most_first(order), releases_most_first(picked), 0 <= at < order.size
   require every each in picked { order[..at].has(each) }
   claim releases_most_first(picked + [order[at]])
-
-  prove every each in picked { released(each) >= released(order[at]) }
 }

@@ -53,10 +53,7 @@ proof fn order_with_more_fails(
   require is_impossible(fewer, generator), is_permutation(order, fewer + [added])
   claim not is_safe(order, generator)
 
-  prove order.has(added)
-
   at = order.find(added) else 0
   prove is_permutation(order.without(at), fewer)
-  prove not is_safe(order.without(at), generator)
   safe_without(order, generator, at)
 }
