@@ -80,13 +80,27 @@ src/safety.stet defines "safe".
 - An appliance is listed as enough to unplug exactly when some order of the rest is safe.
 - Several are picked to unplug exactly when, whichever one appliance is left out, no order of the
   rest is safe.
-- When several are picked to unplug, the rest are safe.
+- When several are picked to unplug, the rest are safe, and with any one of them put back, no order
+  is. They aren't always the fewest possible.
+
+These are proved of the command, for any file:
+
+- Every line is read in turn, and a line that's found to have a mistake refuses the whole file, with
+  exit code 2 and no verdict. Otherwise the truck has the generator and every appliance that was
+  found on a line.
+- The plan that's passed on for printing is for that whole truck. Unless the output is lost, the exit
+  code is 0 if any order is safe, and 1 if none is.
+- It never panics. That doesn't cover running out of memory or time.
 
 These are only tested:
 
-- Reading the file, printing the planner's answers, and the exit codes.
-- That when several appliances are picked to unplug, none of them could have stayed. They aren't
-  always the fewest possible.
-- That the program finishes without a crash, on up to 200,000 appliances.
+- Making sense of one line: its name and watts, and whether it's a comment or has a mistake. The
+  tests damage each byte of a small file in every way, and run lines of each kind together.
+- Refusing a repeated name, and the reminder about a comment that has watts.
+- Turning the planner's answers into text, and printing it. On generated trucks of up to five
+  appliances, every word and figure is compared with a model that tries every order and every set of
+  restarts. The tests then unplug what a refusal names, and run the command again. How the columns
+  line up is checked on a few fixed trucks.
+- That the program finishes in good time, on 200,000 appliances.
 
-The tests also compare the planner with trying every order and every set of restarts on small trucks.
+A slip that leaves a valid line, such as 920 for 9200, can't be noticed.
