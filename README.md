@@ -95,7 +95,7 @@ These are proved of the command, for any file:
 These are only tested:
 
 - Making sense of one line: its name and watts, and whether it's a comment or has a mistake. The
-  tests damage each byte of a small file in every way, and run lines of each kind together.
+  tests replace and delete each byte of a small file, and run lines of each kind together.
 - Refusing a repeated name, and the reminder about a comment that has watts.
 - Turning the planner's answers into text, and printing it. On generated trucks of up to five
   appliances, every word and figure is compared with a model that tries every order and every set of
