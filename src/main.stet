@@ -64,9 +64,8 @@ fn main() -> u8 {
   }
 
   // A file with a mistake gets no verdict.
-  claim if (truck_file.parse failed truck_file.Mistake) {
-    result == exit_bad_input and io.write_stdout never called
-  }
+  claim not truck_file.parse failed truck_file.Mistake
+    or (result == exit_bad_input and io.write_stdout never called)
 
   options = cli.read<Options>("loadcheck") catch e { return cli.report(e) }
   contents = io.read(options.file.path()) catch e {

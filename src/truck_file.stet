@@ -52,7 +52,7 @@ pub fn parse(contents: [u8]) -> Reading {
   claim if succeeds { parse_line.calls.size == lines_in(contents).size }
 
   // A mistake on any line refuses the whole file. Otherwise the truck has what each line lists.
-  claim if (parse_line failed Problem) { fails }
+  claim if succeeds { parse_line never failed Problem }
   claim if succeeds {
     every parse_line(_) returned listed {
       is_kept(listed, result.truck.generator, result.truck.appliances)
