@@ -270,6 +270,20 @@ test "a lost line break gets no verdict" with scenarios {
   })
 }
 
+test "a line with no punctuation can't hide in the next appliance's name" with scenarios {
+  file = """
+    Generator: continuous 5000, surge 6500
+    Fridge running 400 starting 9200 compressor Lights: running 1, starting 1, no compressor
+    """
+  with_file(file, () => {
+    expect run_command("truck.txt") == CommandResult {
+      exit_code: 2,
+      stderr: "loadcheck: truck.txt, line 2: "
+        + "this looks like two lines run together, so give each a line of its own\n",
+    }
+  })
+}
+
 test "an appliance in a comment isn't counted, and the owner is told so" with scenarios {
   file = """
     Generator: continuous 5000, surge 6500
