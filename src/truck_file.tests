@@ -88,6 +88,66 @@ test "a line that has run into the next is refused" {
   expect appliances_in("{first}{gap}{second}") fails Mistake { line: 2, problem: :joined_lines }
 }
 
+table Gap        | text: Str {
+  nothing        | ""
+  space          | " "
+  no_break_space | "\u{a0}"
+  colon          | ": "
+  comma          | ", "
+  semicolon      | "; "
+  equals         | "="
+  dash           | " – "
+  unit           | " W "
+  word           | " watts "
+}
+
+// A line that has both of its figures, but isn't written as the format asks.
+data LooseLine {
+  is_generator: Bool,
+  is_upper_case: Bool,
+  has_watts_first: Bool,
+  is_swapped: Bool,
+  watts: [u16; 2],
+  gaps: [Gap; 5],
+}
+
+fn LooseLine.text(self) -> Text {
+  name = if @is_generator { "Generator" } else { "Fridge" }
+  ending = if @is_generator { "" } else { "compressor" }
+  var keywords = if @is_generator { ["continuous", "surge"] } else { ["running", "starting"] }
+  if @is_swapped { keywords.reverse() }
+
+  var text = "{name}"
+  for at, keyword in keywords {
+    gap = @gaps[2 * at + 1].text
+    text += @gaps[2 * at].text
+    text += if @has_watts_first {
+      "{@watts[at]}{gap}{keyword}"
+    } else {
+      "{keyword}{gap}{@watts[at]}"
+    }
+  }
+
+  text += "{@gaps[4].text}{ending}"
+  if @is_upper_case { text.upper_ascii() } else { text }
+}
+
+test "however a line is written, no name or comment swallows its watts unnoticed" (
+  loose: LooseLine,
+  gap: Gap,
+) {
+  joined = "{loose.text()}{gap.text}Lights: running 1, starting 1, no compressor"
+  expect appliances_in(joined) fails Mistake { line: 2, problem: :joined_lines }
+
+  // With a colon between its fields, the comment may look like two lines, and be refused.
+  reading = parse("{generator_line}# Cold things{gap.text}{loose.text()}") catch mistake {
+    expect loose.gaps.has(:colon) and mistake == Mistake { line: 2, problem: :joined_lines }
+    return
+  }
+
+  expect reading.comments_with_watts == [2]
+}
+
 test "a line that's left out can't take the next appliance with it" {
   first =
     each("# Fryer: running 1, starting 1, no compressor", "# Generator: continuous 1, surge 2")
