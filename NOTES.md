@@ -38,7 +38,9 @@
   in a comment, unless it's a tab.
 - `#` with no space after it begins a name, as in `#2 fryer`.
 - A name may have colons and commas, but not one that's followed by watts, as in `: running 400` or
-  `, surge 6500`. That's refused as two lines that have run together.
+  `, surge 6500`. Nor may it have two numbers along with both `running` and `starting`, or both
+  `continuous` and `surge`. Such a name has watts, and is refused as two lines that have run
+  together.
 - So is a comment that has watts, and then ends with an appliance's line.
 - Any other comment that has watts gets a line on standard error, which says that they aren't
   counted. The verdict and the exit code don't change.

@@ -127,10 +127,25 @@ fn has_two_entries(line: Str) -> Bool {
   has_watts(label) and starts_with_watts(details)
 }
 
+fn has_watts(text: Str) -> Bool { has_watts_field(text) or has_both_figures(text) }
+
+// Whether the text has both keywords of a line and two numbers, however they're set out. One of
+// each isn't enough, since a name like "Surge 3000 blender" has that.
+fn has_both_figures(text: Str) -> Bool {
+  lower = text.lower_ascii()
+  has_keywords = (lower.contains("running") and lower.contains("starting"))
+    or (lower.contains("continuous") and lower.contains("surge"))
+  has_keywords and count_numbers(text) >= 2
+}
+
+fn count_numbers(text: Str) -> Int {
+  unicode.split_where(text, char => not char.is_digit()).count(digits => not digits.is_empty())
+}
+
 const field_separators = ascii_set(":,")
 
 // Whether the text has a field like "running 400", after a colon or a comma.
-fn has_watts(text: Str) -> Bool {
+fn has_watts_field(text: Str) -> Bool {
   (_, some(fields)) = text.cut_in(field_separators) else return false
   fields.split_in(field_separators).any(field => starts_with_watts(field))
 }

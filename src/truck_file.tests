@@ -164,6 +164,7 @@ test "just the comments that have watts are pointed out" {
     Generator: continuous 10, surge 20
     # Fryer: running 1, starting 1, no compressor (broken: ask Sam)
     # In winter: running 300. In summer: running 400.
+    # Keep the fan running for 5 minutes before starting the fryer
     """
   expect parse(text).comments_with_watts == [2, 4, 5]
 }
@@ -203,7 +204,14 @@ fn expect_nothing_lost(lines: [Line], gap: Str) {
 }
 
 test "a name may have colons, commas, numbers and the format's own words" {
-  name = each("Roof: running lights", "Surge 3000 blender", "Fan, continuous", "Air compressor: 2")
+  name = each(
+    "Roof: running lights",
+    "Surge 3000 blender",
+    "Fan, continuous",
+    "Air compressor: 2",
+    "2-door 12 V compressor fridge",
+    "Continuous grill 2 on surge strip",
+  )
   expect appliances_in("{name}: running 1, starting 2, compressor") == [compressor(name, 1, 2)]
 }
 
