@@ -297,6 +297,21 @@ test "an appliance in a comment isn't counted, and the owner is told so" with sc
   })
 }
 
+test "an appliance is left out, even if its # has a no-break space or a byte-order mark"
+    with scenarios {
+  mark = each("#\u{a0}", "\u{feff}# ")
+  file = """
+    Generator: continuous 5000, surge 6500
+    {mark}Fridge: running 400, starting 9200, compressor
+    """
+  with_file(file, () => {
+    expect run_command("truck.txt") == CommandResult {
+      stdout: "There are no appliances to switch on.\n",
+      stderr: "loadcheck: truck.txt, line 2: this is a comment, so the watts in it aren't counted\n",
+    }
+  })
+}
+
 test "lost output exits with 3" with scenarios {
   with_file(tacos.utf8_lossy(), () => {
     process = start_command("truck.txt")

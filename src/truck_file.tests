@@ -64,6 +64,15 @@ test "two appliances can't share a name" {
   }
 }
 
+test "two appliances can't have names that print the same" {
+  rest = ": running 1, starting 2, compressor\n"
+  other = each("Big\u{a0}fan", "\u{feff}Big fan")
+  expect appliances_in("Big fan{rest}{other}{rest}") fails Mistake {
+    line: 3,
+    problem: :repeated_name,
+  }
+}
+
 expect parse("") fails Mistake { line: none, problem: :no_generator }
 expect parse(['\n', 0xff]) fails Mistake { line: 2, problem: :not_utf8 }
 
