@@ -224,6 +224,43 @@ test "a name may have colons, commas, numbers and the format's own words" {
   expect appliances_in("{name}: running 1, starting 2, compressor") == [compressor(name, 1, 2)]
 }
 
+// Every way to retype one place in the line, so that the owner would read it just as before.
+fn look_alikes(line: Str) -> List<Text> {
+  spaces: List<Text> = ["\t", "  ", " \t", "\u{a0}", "\u{2009}", "\u{202f}", "\u{3000}"]
+  unseen: List<Text> = ["\u{ad}", "\u{200b}", "\u{200d}", "\u{2060}", "\u{fe0f}", "\u{feff}"]
+  var lines = List<Text>()
+  for at in 0..=line.size {
+    lines += unseen.map(mark => "{line[..at]}{mark}{line[at..]}")
+    if line.get(at) == ' ' {
+      lines += spaces.map(space => "{line[..at]}{space}{line[at + 1..]}")
+    }
+  }
+
+  lines
+}
+
+// All that's read from a file, but for how its names are typed.
+fn meaning(contents: Str) -> Text {
+  reading = parse(contents) catch mistake { return "line {mistake.line else 0}: {mistake.problem}" }
+  loads = reading.truck.appliances.map(each => (each.running, each.starting, each.has_compressor))
+  "{reading.truck.generator} {loads} {reading.comments_with_watts}"
+}
+
+test "lines that look the same mean the same" {
+  above = each("", generator_line) + "Big fan: running 1, starting 2, no compressor\n"
+  line = each(
+    Line.all.map(row => "{row.text}") + BadLine.all.map(row => "{row.text}") + [
+      "Generator: continuous 10, surge 20",
+      "Big fan: running 30, starting 40, compressor",
+      "Oven: running 30 Grill: running 1, starting 2, no compressor",
+    ]
+  )
+
+  for retyped in look_alikes(line) {
+    expect meaning("{above}{retyped}") == meaning("{above}{line}")
+  }
+}
+
 test "one damaged byte never makes an appliance vanish" {
   ending = each("\n", "\r\n")
   lines: List<Text> = [
