@@ -34,8 +34,10 @@
 - A file with no appliances is safe, and the tool says that there's nothing to switch on.
 - Watts are digits alone, from 0 to 2^63 - 1. Fractions, units and commas are refused.
 - Keywords ignore case, and names that differ only in case count as the same name.
+- Any run of spaces, of any kind, is read as one space, and invisible characters are passed over. So
+  names that differ only in those count as the same name too. A name is printed as it was typed.
 - A file is UTF-8, with LF or CR LF line endings. A control character within a line is refused, even
-  in a comment, unless it's a tab.
+  in a comment, unless it's a tab. So is a mark that changes the direction of text.
 - `#` with no space after it begins a name, as in `#2 fryer`.
 - A name may have colons and commas, but not one that's followed by watts, as in `: running 400` or
   `, surge 6500`. Nor may it have two numbers along with both `running` and `starting`, or both

@@ -76,7 +76,7 @@ pub fn parse(contents: [u8]) -> Reading {
         generator = found
       }
       :appliance(found) => {
-        is_new = names.add(unicode.name_key(found.name))
+        is_new = names.add(unicode.name_key(as_seen(found.name)))
         if not is_new { fail Mistake { line, problem: :repeated_name } }
         appliances.push(found)
       }
@@ -93,24 +93,38 @@ pub fn parse(contents: [u8]) -> Reading {
 
 fn parse_line(bytes: [u8]) -> Entry {
   text = bytes.utf8() else fail Problem.not_utf8
-  line = unicode.trim(text).replace("\t", " ")
+  typed = unicode.trim(text).replace("\t", " ")
 
   // This covers comments too. An editor may show a lone CR as a line break, and the appliance after
   // it would be lost in the comment.
-  if line.chars.any(char => char.is_unsafe_to_print()) { fail Problem.control_character }
+  if typed.chars.any(char => char.is_unsafe_to_print()) { fail Problem.control_character }
+
+  line = as_seen(typed)
+  if line.is_empty() or line == "#" { return :nothing }
 
   // A comment needs its space, so that "#2 fryer" is an appliance.
-  if line.is_empty() or line == "#" { return :nothing }
   if line.starts_with("# ") { return parse_comment(line) }
 
   // A name may have colons, so after a lost line break it would swallow the whole line before it.
   if has_two_entries(line) { fail Problem.joined_lines }
 
   (label, details) = line.cut_last(':')
-  name = unicode.trim(label)
   fields = split_fields(details else "")
-  if name.equals_no_case_ascii("generator") { return :generator(parse_generator(fields)) }
-  :appliance(parse_appliance(name, fields))
+  if label.trim().equals_no_case_ascii("generator") { return :generator(parse_generator(fields)) }
+  if label.is_empty() { fail Problem.bad_appliance }
+
+  // A name is kept as it was typed, since Persian words and emoji need their invisible joiners.
+  :appliance(parse_appliance(unicode.trim(typed.cut_last(':').0), fields))
+}
+
+// The text as its owner sees it: with no invisible characters, and one plain space between words.
+fn as_seen(text: Str) -> Text {
+  var visible = ""
+  for char in text.chars {
+    if not unicode.is_default_ignorable(char) { visible.push_char(char) }
+  }
+
+  unicode.words(visible).join(" ")
 }
 
 fn parse_comment(line: Str) -> Entry {
@@ -151,8 +165,8 @@ fn has_watts_field(text: Str) -> Bool {
 }
 
 fn starts_with_watts(field: Str) -> Bool {
-  (keyword, some(amount)) = unicode.trim(field).cut(' ') else return false
-  first = unicode.trim(amount).get(0) else return false
+  (keyword, some(amount)) = field.trim().cut(' ') else return false
+  first = amount.get(0) else return false
   first.is_digit() and keyword.lower_ascii() is "running" | "starting" | "continuous" | "surge"
 }
 
@@ -164,7 +178,7 @@ fn split_fields(details: Str) -> List<Text> {
     }
   }
 
-  details.split(',').map(field => unicode.trim(field).lower_ascii())
+  details.split(',').map(field => field.trim().lower_ascii())
 }
 
 fn parse_generator(fields: [Text]) -> Generator {
@@ -177,7 +191,7 @@ fn parse_generator(fields: [Text]) -> Generator {
 }
 
 fn parse_appliance(name: Str, fields: [Text]) -> Appliance {
-  if name.is_empty() or fields.size < 2 { fail Problem.bad_appliance }
+  if fields.size < 2 { fail Problem.bad_appliance }
   running = parse_watts(fields[0].strip_prefix("running ") else fail Problem.bad_appliance)
   starting = parse_watts(fields[1].strip_prefix("starting ") else fail Problem.bad_appliance)
   if starting < running { fail Problem.low_starting }
@@ -191,8 +205,7 @@ fn parse_appliance(name: Str, fields: [Text]) -> Appliance {
   Appliance { name, running, starting, has_compressor }
 }
 
-fn parse_watts(text: Str) -> Watts {
-  digits = unicode.trim(text)
+fn parse_watts(digits: Str) -> Watts {
   if digits.is_empty() or not digits.bytes.all(byte => byte.is_digit()) { fail Problem.bad_watts }
   digits.parse_digits(10) else fail Problem.too_many_watts
 }

@@ -24,6 +24,11 @@ test "a name that begins with # isn't a comment" {
   expect appliances_in("# Fryer: running 1, starting 1, no compressor").is_empty()
 }
 
+test "a name keeps the invisible characters that shape it" {
+  name = each("یخ\u{200c}چال", "👩\u{200d}🍳 grill", "Freezer ❄\u{fe0f}")
+  expect appliances_in("{name}: running 1, starting 2, compressor") == [compressor(name, 1, 2)]
+}
+
 test "watts go from zero to the largest Int" {
   expect appliances_in("a: running 0, starting 9223372036854775807, compressor")
     == [compressor("a", 0, Int.max_value())]
