@@ -36,6 +36,14 @@ fn warn_of_comment(file: cli.File, line: Int) {
 fn main() -> u8 {
   claim never panics
 
+  // All that's read is parsed, and the report is written just as it was worded.
+  claim before truck_file.parse(contents) { last io.read returned bytes and contents == bytes }
+  claim after io.read(_) returned _ { truck_file.parse called }
+  claim before io.write_stdout(output) {
+    (last report.safe_order returned text and output == text.bytes)
+      or (last report.refusal returned text and output == text.bytes)
+  }
+
   // Each verdict is about the whole truck that was read from the file.
   claim before report.safe_order(shown) {
     last truck_file.parse returned file
