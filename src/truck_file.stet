@@ -46,6 +46,10 @@ spec fn is_kept(entry: Entry, generator: Generator?, appliances: [Appliance]) ->
   }
 }
 
+spec fn appliance_in(entry: Entry?) -> Appliance? {
+  if entry is some(:appliance(listed)) { listed } else { none }
+}
+
 pub fn parse(contents: [u8]) -> Reading {
   // Each line is read once, in turn.
   claim before parse_line(next) { lines_in(contents).get(parse_line.calls.size) == next }
@@ -59,12 +63,19 @@ pub fn parse(contents: [u8]) -> Reading {
     }
   }
 
+  // It has no other appliance, and none twice, so a truck is never refused for a load it hasn't
+  // got.
+  claim if succeeds {
+    result.truck.appliances == parse_line.calls.filter_map(call => appliance_in(call.result))
+  }
+
   var generator: Generator? = none
   var appliances = List<Appliance>(), names = Set<Text>()
   var comments_with_watts = List<Int>()
   without_byte_order_mark = contents.strip_prefix("\u{feff}") else contents
   for index, bytes in without_byte_order_mark.split('\n').list() {
     invariant every parse_line(_) returned listed { is_kept(listed, generator, appliances) }
+    invariant appliances == parse_line.calls.filter_map(call => appliance_in(call.result))
 
     line = index + 1
     entry = parse_line(bytes) catch problem { fail Mistake { line, problem } }
