@@ -12,6 +12,18 @@
 - **Is `# Cold things Fridge: running 400, starting 9200, compressor` a mistake?** It may be an
   appliance that's left out on purpose, or a comment that has lost its line break, and the two look
   the same. We leave it out and say so. To refuse it, leaving one out would need a mark of its own.
+  The reminder is on standard error, so an order that's saved or printed says SAFE without it.
+- **Should `#Fridge: ...`, with no space, leave the fridge out?** We say no, so that `#2 fryer` is
+  never lost. But an owner who meant to leave it out may be told NOT SAFE, with `#Fridge` in the
+  list of what to unplug. `## Fridge` and `// Fridge` are names too. We could refuse such names.
+- **Should a name be allowed to hold numbers and commas?** We say yes, for names like
+  `2-door 12 V compressor fridge`. But if `Fridge: 400, 9200, compressor` lacks its keywords and
+  also runs into the next line, it's read as part of that line's name, and the verdict can be SAFE.
+  To rule that out, names would need quotes or a short limit on their length.
+- **When several appliances have to go, should we pick the fewest, or spare the fridges?** We do
+  neither. With 3000 W continuous, a 2900 W oven that starts at 3000 W and seven 500 W warmers, we
+  unplug all seven, where the oven and one warmer would do. Compressors come late in the order, so
+  they tend to be picked. Finding the fewest would take a search.
 
 ## Rules that must always hold
 1. An order that I'm given never overloads my generator, at any step or later in the day, whichever

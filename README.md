@@ -85,22 +85,25 @@ src/safety.stet defines "safe".
 
 These are proved of the command, for any file:
 
-- Every line is read in turn, and a line that's found to have a mistake refuses the whole file, with
-  exit code 2 and no verdict. Otherwise the truck has the generator and every appliance that was
-  found on a line.
-- The plan that's passed on for printing is for that whole truck. Unless the output is lost, the exit
-  code is 0 if any order is safe, and 1 if none is.
+- A file gets a verdict only if every line was read and no mistake was found. If one is found, the
+  exit code is 2.
+- The verdict is for the generator and the appliances that were found on those lines, with none
+  lost, added or counted twice.
+- Unless the output is lost, the exit code for a verdict is 0 if any order is safe, and 1 if none is.
 - It never panics. That doesn't cover running out of memory or time.
 
 These are only tested:
 
 - Making sense of one line: its name and watts, and whether it's a comment or has a mistake. The
-  tests replace and delete each byte of a small file, and run lines of each kind together.
-- Refusing a repeated name, and the reminder about a comment that has watts.
+  tests replace and delete each byte of a small file, run lines of each kind together, and retype
+  lines with odd spaces and invisible characters.
+- Accepting a file that has no mistake, refusing a repeated name or a second generator, and the
+  reminder about a comment that has watts.
 - Turning the planner's answers into text, and printing it. On generated trucks of up to five
   appliances, every word and figure is compared with a model that tries every order and every set of
   restarts. The tests then unplug what a refusal names, and run the command again. How the columns
   line up is checked on a few fixed trucks.
 - That the program finishes in good time, on 200,000 appliances.
 
-A slip that leaves a valid line, such as 920 for 9200, can't be noticed.
+A slip that leaves a valid file can't be noticed, such as 920 for 9200, a line that's missing, or
+stray text that ends up in a name. So check that the order lists everything that's aboard.
