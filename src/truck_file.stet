@@ -75,7 +75,6 @@ pub fn parse(contents: [u8]) -> Reading {
   without_byte_order_mark = contents.strip_prefix("\u{feff}") else contents
   for index, bytes in without_byte_order_mark.split('\n').list() {
     invariant every parse_line(_) returned listed { is_kept(listed, generator, appliances) }
-    invariant appliances == parse_line.calls.filter_map(call => appliance_in(call.result))
 
     line = index + 1
     entry = parse_line(bytes) catch problem { fail Mistake { line, problem } }

@@ -106,9 +106,9 @@ fn keep_what_fits(order: [Appliance], generator: Generator) -> Split {
     invariant continuous_spare == generator.continuous - running_load(kept)
     invariant surge_spare == generator.surge - restart_load(kept)
     invariant none_could_stay(unplugged, kept, generator)
-
-    // What's kept is safe, and sorted. So an appliance that doesn't fit last fits nowhere.
     invariant is_safe(kept, generator)
+
+    // What's kept is sorted. So an appliance that doesn't fit last fits nowhere.
     invariant releases_most_first(kept)
 
     proof still_sorted(order, at, kept)
