@@ -14,7 +14,7 @@ pub fn for_truck(truck: Truck) -> Text {
   if order.is_empty() { return "There are no appliances to switch on.\n" }
   if some_order_works(order, truck.generator) { return safe_order(order, truck.generator) }
 
-  "NOT SAFE in any order.\n" + overloads(order, truck.generator) + advice(order, truck.generator)
+  "NOT SAFE in any order.\n" + overloads(order, truck.generator) + advice(order, truck)
 }
 
 fn label(appliance: Appliance) -> Text {
@@ -69,21 +69,17 @@ fn first_moment_at(peak: Int, order: [Appliance]) -> Text {
   panic("no step reaches the peak")
 }
 
-fn advice(order: [Appliance], generator: Generator) -> Text {
+fn advice(order: [Appliance], truck: Truck) -> Text {
   choices =
-    order.filter(choice => some_order_works(order.filter(each => each != choice), generator))
+    order.filter(choice => some_order_works(order.filter(each => each != choice), truck.generator))
   if not choices.is_empty() {
     return "\nUnplug any ONE of these, and check again for the order:\n\n" + listing(choices)
   }
 
-  var kept = List<Appliance>(), unplugged = List<Appliance>()
-  for each in order {
-    if some_order_works(kept + [each], generator) { kept.push(each) } else { unplugged.push(each) }
-  }
-
+  unplugged = model.best_to_unplug(truck)
   "\nUnplugging just one appliance isn't enough. Here is one choice that works.\n"
     + "Unplug ALL of these, and check again for the order:\n\n"
-    + listing(unplugged)
+    + listing(order.filter(each => unplugged.has(each)))
 }
 
 fn listing(appliances: [Appliance]) -> Text {

@@ -82,3 +82,41 @@ pub fn described_order(appliances: [Appliance]) -> List<Appliance> {
 fn given_back(appliance: Appliance) -> Int {
   if appliance.has_compressor { 0 } else { appliance.starting - appliance.running }
 }
+
+// The list to unplug from a truck of up to 20 appliances, in the file's order.
+pub fn best_to_unplug(truck: Truck) -> List<Appliance> {
+  var lists: List<List<Appliance>> = [[]]
+  for each in truck.appliances { lists += lists.map(list => list + [each]) }
+
+  var best = copy truck.appliances
+  for list in lists {
+    rest = truck.appliances.filter(each => not list.has(each))
+    if is_better(list, best, truck.appliances) and some_order_works(rest, truck.generator) {
+      best = list
+    }
+  }
+
+  best
+}
+
+fn is_better(list: [Appliance], other: [Appliance], file: [Appliance]) -> Bool {
+  if list.size != other.size { return list.size < other.size }
+
+  compressors = list.count(each => each.has_compressor)
+  other_compressors = other.count(each => each.has_compressor)
+  if compressors != other_compressors { return compressors < other_compressors }
+
+  first = file.first_where(each => list.has(each) != other.has(each)) else return false
+  other.has(first)
+}
+
+// The list to unplug from a larger truck: whatever doesn't fit when its turn comes.
+pub fn left_over(truck: Truck) -> List<Appliance> {
+  var kept = List<Appliance>(), unplugged = List<Appliance>()
+  for each in described_order(truck.appliances) {
+    fits = some_order_works(kept + [each], truck.generator)
+    if fits { kept.push(each) } else { unplugged.push(each) }
+  }
+
+  unplugged
+}

@@ -2,6 +2,7 @@
 import ./planner {
   Plan, has_true_figures, releases_most_first, reserved, sorted_order_decides, still_sorted,
 }
+import ./preference { is_lightest }
 import ./safety { is_impossible, is_safe, restart_load, running_load, starting_load, surges_within }
 import ./truck { Appliance, Generator, Load }
 
@@ -39,6 +40,12 @@ pub fn advise(plan: Plan, generator: Generator) -> Advice {
   }
 
   claim if result is :all(split) { none_could_stay(split.unplugged, split.kept, generator) }
+
+  // With up to 20 appliances, the owner never unplugs more of them, or more compressors, than
+  // needed.
+  claim if result is :all(split) and plan.order.size <= 20 {
+    is_lightest(split.unplugged, plan.order, generator)
+  }
 
   is_enough = is_enough_alone(plan, generator)
   prove every at in 0..plan.order.size {

@@ -21,6 +21,7 @@ test "what's kept works, and nothing is unplugged needlessly" (small: model.Smal
   truck = small.truck()
   split = keep_what_fits(best_plan(truck.appliances, truck.generator).order, truck.generator)
 
+  expect split.unplugged == model.left_over(truck)
   expect model.some_order_works(split.kept, truck.generator)
   for each in split.unplugged {
     expect not model.some_order_works(split.kept + [each], truck.generator)

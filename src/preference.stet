@@ -1,0 +1,27 @@
+// Which of the lists that would make a truck work its owner would rather unplug. Only claims use
+// this module, and it shares no code with the search that it judges.
+import ./safety { is_safe }
+import ./truck { Appliance, Generator }
+
+pub spec fn compressors_in(list: [Appliance]) -> Int { list.count(each => each.has_compressor) }
+
+// Whether `list` has fewer appliances than `other`, or as many with fewer compressors.
+pub spec fn is_lighter(list: [Appliance], other: [Appliance]) -> Bool {
+  list.size < other.size
+    or (list.size == other.size and compressors_in(list) < compressors_in(other))
+}
+
+// Whether no lighter list than `unplugged` leaves the rest safe, in any order.
+pub spec fn is_lightest(
+  unplugged: [Appliance],
+  appliances: [Appliance],
+  generator: Generator,
+) -> Bool {
+  every kept: [Appliance] {
+    every other: [Appliance] {
+      if is_permutation(kept + other, appliances) and is_safe(kept, generator) {
+        not is_lighter(other, unplugged)
+      }
+    }
+  }
+}
