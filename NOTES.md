@@ -4,10 +4,6 @@
 - **Should `#Fridge: ...`, with no space, leave the fridge out?** We say no, so that `#2 fryer` is
   never lost. But an owner who meant to leave it out may be told NOT SAFE, with `#Fridge` in the
   list of what to unplug. `## Fridge` and `// Fridge` are names too. We could refuse such names.
-- **When several appliances have to go, should we pick the fewest, or spare the fridges?** We do
-  neither. With 3000 W continuous, a 2900 W oven that starts at 3000 W and seven 500 W warmers, we
-  unplug all seven, where the oven and one warmer would do. Compressors come late in the order, so
-  they tend to be picked. Finding the fewest would take a search.
 
 ## Rules that must always hold
 1. An order that I'm given never overloads my generator, at any step or later in the day, whichever
@@ -17,7 +13,8 @@
 4. The spare capacity that I'm shown is what's really left at the worst moment.
 5. A refusal names each limit that's exceeded, and by how much. No order could do with less.
 6. If I unplug what I'm told to, the rest works.
-7. A mistake in my file is pointed out. It's never skipped or guessed at.
+7. With up to 20 appliances, I'm never told to unplug more of them than I have to.
+8. A mistake in my file is pointed out. It's never skipped or guessed at.
 
 ## Other rules
 - Restarts count against the surge limit only. The continuous limit applies to running watts.
@@ -27,7 +24,7 @@
   gives back none, so compressors come after all the other appliances that surge.
 - A refusal prints no order, so that nobody follows an unsafe one. It goes to standard output.
 - If several steps reach the highest load, a refusal names the first. Both lists of what to unplug
-  follow the best order, and the list of several keeps each appliance that still fits in its turn.
+  follow the best order.
 - A file has exactly one generator line, anywhere in it, and its surge limit is at least its
   continuous limit. No appliance can be named "Generator".
 - A file with no appliances is safe, and the tool says that there's nothing to switch on.

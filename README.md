@@ -66,6 +66,17 @@ A compressor may restart at any time, so its starting watts stay reserved once i
 appliance gives back its extra starting watts when it settles. Those that give back the most go
 first, while there's the most room. That takes one sort, and no search.
 
+If unplugging one appliance isn't enough, it names several. For a truck of up to 20 appliances, it
+tries every list that leaves the rest safe, and picks:
+
+1. The fewest appliances.
+2. Of those lists, the fewest compressors.
+3. Of those, the one that keeps what comes earlier in your file. Of two lists, it takes the one that
+   keeps the first appliance on which they differ.
+
+For more than 20 appliances, it goes through the best order, and keeps each one that still fits in
+its turn. That list works too, but it may be much longer than it has to be.
+
 ## What's proved, and what's tested
 
 These are proved of the planner's answers, for any generator and any list of appliances.
@@ -81,7 +92,9 @@ src/safety.stet defines "safe".
 - Several are picked to unplug exactly when, whichever one appliance is left out, no order of the
   rest is safe.
 - When several are picked to unplug, the rest are safe, and with any one of them put back, no order
-  is. They aren't always the fewest possible.
+  is.
+- With up to 20 appliances, no shorter list would do, and nor would one as short with fewer
+  compressors.
 
 These are proved of the command, for any file:
 

@@ -52,9 +52,10 @@ fn main() -> u8 {
       and planner.has_true_figures(shown, file.truck.generator)
   }
 
-  claim before report.refusal(refused, limits) {
+  claim before report.refusal(refused, listed, limits) {
     last truck_file.parse returned file
       and is_permutation(refused.order, file.truck.appliances)
+      and listed == file.truck.appliances
       and limits == file.truck.generator
       and is_impossible(file.truck.appliances, limits)
   }
@@ -92,7 +93,7 @@ fn main() -> u8 {
   text = if plan.is_safe() {
     report.safe_order(plan)
   } else {
-    report.refusal(plan, truck.generator)
+    report.refusal(plan, truck.appliances, truck.generator)
   }
 
   io.write_stdout(text) catch e {

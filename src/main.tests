@@ -129,9 +129,9 @@ test "names several appliances if no one of them is enough" with scenarios {
     Unplugging just one appliance isn't enough. Here is one choice that works.
     Unplug ALL of these, and check again for the order:
 
-      Appliance             Running  Starting
-      Freezer (compressor)    500 W    1500 W
-      Griddle                1800 W    1800 W
+      Appliance  Running  Starting
+      Blender      700 W    1400 W
+      Griddle     1800 W    1800 W
     """)
 }
 

@@ -25,7 +25,7 @@ pub fn reserved(appliance: Appliance) -> Watts {
 }
 
 // The watts that an appliance needs to start, and then gives back for good.
-fn released(appliance: Appliance) -> Watts { appliance.starting - reserved(appliance) }
+pub fn released(appliance: Appliance) -> Watts { appliance.starting - reserved(appliance) }
 
 // A step's peak is all that's reserved so far, this appliance included, plus what it releases. The
 // reserved total only grows, so the appliances that release the most go first.

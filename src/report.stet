@@ -35,9 +35,10 @@ pub fn safe_order(plan: Plan) -> Text {
 }
 
 // This leaves out the order, so that nobody follows one that isn't safe.
-pub fn refusal(plan: Plan, generator: Generator) -> Text {
+pub fn refusal(plan: Plan, listed: [Appliance], generator: Generator) -> Text {
   require not plan.is_safe()
   proved require has_true_figures(plan, generator), releases_most_first(plan.order)
+  proved require is_permutation(plan.order, listed)
 
   proof loads_fit(plan, generator)
   proof least_is_at_a_step(plan, generator)
@@ -55,7 +56,7 @@ pub fn refusal(plan: Plan, generator: Generator) -> Text {
     text += "when {worst_moment(plan)}.\n"
   }
 
-  text + advice(plan, generator)
+  text + advice(plan, listed, generator)
 }
 
 fn exceeded(limit_name: Str, limit: Load, spare: Load) -> Text {
@@ -76,10 +77,11 @@ fn worst_moment(plan: Plan) -> Text {
   }
 }
 
-fn advice(plan: Plan, generator: Generator) -> Text {
+fn advice(plan: Plan, listed: [Appliance], generator: Generator) -> Text {
   proved require has_true_figures(plan, generator), releases_most_first(plan.order)
+  proved require is_permutation(plan.order, listed)
 
-  match unplug.advise(plan, generator) {
+  match unplug.advise(plan, listed, generator) {
     :any_one(choices) =>
       "\nUnplug any ONE of these, and check again for the order:\n\n" + appliance_table(choices)
     :all(split) => "\nUnplugging just one appliance isn't enough. Here is one choice that works.\n"

@@ -2,8 +2,9 @@
 import ./planner {
   Plan, has_true_figures, releases_most_first, reserved, sorted_order_decides, still_sorted,
 }
-import ./preference { is_lightest }
+import ./preference { is_lighter, is_lightest }
 import ./safety { is_impossible, is_safe, restart_load, running_load, starting_load, surges_within }
+import ./search
 import ./truck { Appliance, Generator, Load }
 
 part proofs/unplug
@@ -11,8 +12,10 @@ part proofs/unplug
 // Unplug any one of these appliances, or all of them.
 pub type Advice = any_one(List<Appliance>) | all(Split)
 
-pub fn advise(plan: Plan, generator: Generator) -> Advice {
+// `listed` has the plan's appliances in the file's order.
+pub fn advise(plan: Plan, listed: [Appliance], generator: Generator) -> Advice {
   proved require has_true_figures(plan, generator), releases_most_first(plan.order)
+  proved require is_permutation(plan.order, listed)
   claim never panics
 
   // "Unplugging just one appliance isn't enough" is said exactly when it's true of every order.
@@ -59,7 +62,12 @@ pub fn advise(plan: Plan, generator: Generator) -> Advice {
     if is_enough[at] { choices.push(appliance) }
   }
 
-  if choices.is_empty() { :all(keep_what_fits(plan.order, generator)) } else { :any_one(choices) }
+  if not choices.is_empty() { return :any_one(choices) }
+  if listed.size > search.max_appliances { return :all(keep_what_fits(plan.order, generator)) }
+
+  split = search.unplug_fewest(listed, generator)
+  proof lightest_needs_each(split.unplugged, split.kept, listed, generator)
+  :all(split)
 }
 
 // Says, for each appliance in the plan's order, whether the rest are safe without it. Leaving one
@@ -99,7 +107,7 @@ spec fn none_could_stay(unplugged: [Appliance], kept: [Appliance], generator: Ge
 }
 
 // Goes through the order, and keeps each appliance that still fits. Another choice might unplug
-// fewer.
+// fewer, so this is for a truck that's too large to search.
 fn keep_what_fits(order: [Appliance], generator: Generator) -> Split {
   proved require releases_most_first(order)
   claim is_permutation(result.kept + result.unplugged, order)

@@ -57,3 +57,24 @@ proof fn order_with_more_fails(
   prove is_permutation(order.without(at), fewer)
   safe_without(order, generator, at)
 }
+
+// If one of the list could have stayed, the list without it would be lighter.
+proof fn lightest_needs_each(
+  unplugged: [Appliance],
+  kept: [Appliance],
+  appliances: [Appliance],
+  generator: Generator,
+) {
+  require is_permutation(kept + unplugged, appliances)
+  require is_lightest(unplugged, appliances, generator)
+  claim none_could_stay(unplugged, kept, generator)
+
+  prove every at in 0..unplugged.size {
+    every order: [Appliance] {
+      if is_permutation(order, kept + [unplugged[at]]) { not is_safe(order, generator) }
+    }
+  } by {
+    prove is_permutation(order + unplugged.without(at), appliances)
+    prove is_lighter(unplugged.without(at), unplugged)
+  }
+}

@@ -1,0 +1,203 @@
+// Why trying every choice of bits tries every way to split the truck.
+part of search
+
+spec fn is_numbered(listed: [Candidate]) -> Bool {
+  listed.size <= max_appliances and every at, each in listed { each.bit == listed.size - 1 - at }
+}
+
+spec fn appliances_of(candidates: [Candidate]) -> [Appliance] {
+  candidates.map(each => each.appliance)
+}
+
+spec fn has_bit(choice: Int, bit: Bit) -> Bool { ((choice >> bit) & 1) == 1 }
+
+spec fn kept_by(candidates: [Candidate], choice: Int) -> [Appliance] {
+  appliances_of(candidates.filter(each => not has_bit(choice, each.bit)))
+}
+
+spec fn unplugged_by(candidates: [Candidate], choice: Int) -> [Appliance] {
+  appliances_of(candidates.filter(each => has_bit(choice, each.bit)))
+}
+
+spec fn is_sorted(order: [Candidate]) -> Bool { releases_most_first(appliances_of(order)) }
+
+// Whether `best` is at least as good as `choice`, or that leaves too much plugged in.
+spec fn beats(order: [Candidate], best: Int, choice: Int, generator: Generator) -> Bool {
+  ours = unplugged_by(order, best)
+  other = unplugged_by(order, choice)
+  not is_safe(kept_by(order, choice), generator)
+    or is_lighter(ours, other)
+    or (not is_lighter(other, ours) and best <= choice)
+}
+
+spec fn beats_all(order: [Candidate], best: Int, generator: Generator) -> Bool {
+  every choice in 0..1 << order.size { beats(order, best, choice, generator) }
+}
+
+proof fn lowest_bits_are_set(count: Int, bit: Bit) {
+  require bit < count <= max_appliances
+  claim has_bit((1 << count) - 1, bit)
+}
+
+proof fn adding_top_bit(rest: Int, top: Bit, bit: Bit) {
+  require 0 <= rest < 1 << top, bit <= top
+  claim has_bit((1 << top) + rest, bit) == (bit == top or has_bit(rest, bit))
+  claim not has_bit(rest, top)
+}
+
+proof fn choice_splits(candidates: [Candidate], choice: Int) {
+  claim is_permutation(
+    kept_by(candidates, choice) + unplugged_by(candidates, choice),
+    appliances_of(candidates),
+  )
+
+  kept = candidates.filter(each => not has_bit(choice, each.bit))
+  unplugged = candidates.filter(each => has_bit(choice, each.bit))
+  permutation_partition(
+    candidates,
+    each => not has_bit(choice, each.bit),
+    each => has_bit(choice, each.bit),
+  )
+  permutation_map(kept + unplugged, candidates, each => each.appliance)
+  prove appliances_of(kept + unplugged) == appliances_of(kept) + appliances_of(unplugged)
+}
+
+proof fn order_is_ignored(a: [Candidate], b: [Candidate], choice: Int) {
+  require is_permutation(a, b)
+  claim is_permutation(kept_by(a, choice), kept_by(b, choice))
+  claim is_permutation(unplugged_by(a, choice), unplugged_by(b, choice))
+}
+
+proof fn kept_is_sorted(order: [Candidate], choice: Int) {
+  require is_sorted(order)
+  claim releases_most_first(kept_by(order, choice))
+}
+
+// The choice that unplugs the appliances in `list`.
+spec fn choice_for(listed: [Candidate], list: [Appliance]) -> Int {
+  claim 0 <= result < 1 << listed.size
+
+  first = listed.first() else return 0
+  at = list.find(first.appliance) else return choice_for(listed[1..], list)
+  (1 << (listed.size - 1)) + choice_for(listed[1..], list.without(at))
+}
+
+proof fn every_list_has_a_choice(listed: [Candidate], kept: [Appliance], list: [Appliance]) {
+  require is_numbered(listed), is_permutation(kept + list, appliances_of(listed))
+  claim is_permutation(unplugged_by(listed, choice_for(listed, list)), list)
+  decreases listed.size
+
+  if listed.first() is some(first) {
+    rest = listed[1..]
+    prove listed == [first] + rest
+    prove appliances_of(listed) == [first.appliance] + appliances_of(rest)
+    prove is_numbered(rest)
+    if list.find(first.appliance) is some(at) {
+      lower = choice_for(rest, list.without(at))
+      choice = (1 << first.bit) + lower
+      prove choice == choice_for(listed, list)
+      every_list_has_a_choice(rest, kept, list.without(at))
+      adding_top_bit(lower, first.bit, first.bit)
+      prove every each in rest { has_bit(choice, each.bit) == has_bit(lower, each.bit) } by {
+        adding_top_bit(lower, first.bit, each.bit)
+      }
+
+      filter_same(rest, each => has_bit(choice, each.bit), each => has_bit(lower, each.bit))
+      prove unplugged_by(listed, choice) == [first.appliance] + unplugged_by(rest, lower)
+    } else {
+      prove kept.has(first.appliance)
+      at = kept.find(first.appliance) else 0
+      every_list_has_a_choice(rest, kept.without(at), list)
+      adding_top_bit(choice_for(rest, list), first.bit, first.bit)
+      prove unplugged_by(listed, choice_for(rest, list))
+        == unplugged_by(rest, choice_for(rest, list))
+    }
+  }
+}
+
+// Any way to make the truck work is among the choices that were tried.
+proof fn was_tried(
+  listed: [Candidate],
+  order: [Candidate],
+  kept: [Appliance],
+  list: [Appliance],
+  generator: Generator,
+) {
+  require is_numbered(listed), is_permutation(order, listed), is_sorted(order)
+  require is_permutation(kept + list, appliances_of(listed)), is_safe(kept, generator)
+  claim is_permutation(unplugged_by(order, choice_for(listed, list)), list)
+  claim is_safe(kept_by(order, choice_for(listed, list)), generator)
+
+  choice = choice_for(listed, list)
+  every_list_has_a_choice(listed, kept, list)
+  choice_splits(listed, choice)
+  order_is_ignored(order, listed, choice)
+  kept_is_sorted(order, choice)
+  prove is_permutation(kept_by(order, choice), kept)
+  sorted_order_decides(kept_by(order, choice), kept, generator)
+}
+
+proof fn best_is_lightest(
+  listed: [Candidate],
+  order: [Candidate],
+  best: Int,
+  generator: Generator,
+) {
+  require is_numbered(listed), is_permutation(order, listed), is_sorted(order)
+  require beats_all(order, best, generator)
+  claim is_lightest(unplugged_by(order, best), appliances_of(listed), generator)
+
+  prove every kept: [Appliance] {
+    every other: [Appliance] {
+      if is_permutation(kept + other, appliances_of(listed)) and is_safe(kept, generator) {
+        not is_lighter(other, unplugged_by(order, best))
+      }
+    }
+  } by {
+    was_tried(listed, order, kept, other, generator)
+    prove beats(order, best, choice_for(listed, other), generator)
+  }
+}
+
+spec fn is_cost(figures: (Int, Int, Int), order: [Candidate], choice: Int) -> Bool {
+  list = unplugged_by(order, choice)
+  figures.0 == list.size and figures.1 == compressors_in(list) and figures.2 == choice
+}
+
+// An order that has overloaded the generator can't be saved by what comes later.
+proof fn start_is_safe(start: [Appliance], rest: [Appliance], generator: Generator) {
+  require is_safe(start + rest, generator)
+  claim is_safe(start, generator)
+
+  prove every step in 0..start.size {
+    starting_load(start, step) == starting_load(start + rest, step)
+  }
+}
+
+proof fn last_fits(start: [Appliance], last: Appliance, generator: Generator) {
+  require is_safe(start, generator)
+  claim is_safe(start + [last], generator)
+    == (running_load(start) + last.running <= generator.continuous
+      and restart_load(start) + last.starting <= generator.surge)
+
+  prove starting_load(start + [last], start.size) == restart_load(start) + last.starting
+}
+
+proof fn one_more(order: [Candidate], at: Int, choice: Int, generator: Generator) {
+  require 0 <= at < order.size, is_safe(kept_by(order[..at], choice), generator)
+
+  spec start = kept_by(order[..at], choice)
+  spec next = kept_by(order[..at + 1], choice)
+  claim next == if has_bit(choice, order[at].bit) { start } else { start + [order[at].appliance] }
+  claim if is_safe(kept_by(order, choice), generator) { is_safe(next, generator) }
+  claim is_safe(start + [order[at].appliance], generator)
+    == (running_load(start) + order[at].appliance.running <= generator.continuous
+      and restart_load(start) + order[at].appliance.starting <= generator.surge)
+
+  last_fits(start, order[at].appliance, generator)
+  prove order == order[..at + 1] + order[at + 1..]
+  prove kept_by(order, choice) == next + kept_by(order[at + 1..], choice)
+  if is_safe(kept_by(order, choice), generator) {
+    start_is_safe(next, kept_by(order[at + 1..], choice), generator)
+  }
+}
