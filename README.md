@@ -94,7 +94,8 @@ src/safety.stet defines "safe".
 - When several are picked to unplug, the rest are safe, and with any one of them put back, no order
   is.
 - With up to 20 appliances, no shorter list would do, and nor would one as short with fewer
-  compressors.
+  compressors. Any tie that's left keeps what comes earlier in the file, given that no name is
+  repeated.
 
 These are proved of the command, for any file:
 

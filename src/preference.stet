@@ -25,3 +25,21 @@ pub spec fn is_lightest(
     }
   }
 }
+
+// Whether the first appliance in the file that only one of the lists unplugs, if any, is in
+// `other`.
+pub spec fn keeps_earlier(list: [Appliance], other: [Appliance], file: [Appliance]) -> Bool {
+  at = file.find_where(each => list.has(each) != other.has(each)) else return true
+  other.has(file[at])
+}
+
+// Whether `unplugged` wins each tie with a list that leaves the rest safe, in any order.
+pub spec fn wins_ties(unplugged: [Appliance], file: [Appliance], generator: Generator) -> Bool {
+  every kept: [Appliance] {
+    every other: [Appliance] {
+      if is_permutation(kept + other, file) and is_safe(kept, generator) {
+        is_lighter(unplugged, other) or keeps_earlier(unplugged, other, file)
+      }
+    }
+  }
+}

@@ -1,6 +1,6 @@
 // Finds the best list to unplug from a small truck, by trying every list.
 import ./planner { released, releases_most_first, reserved, sorted_order_decides }
-import ./preference { compressors_in, is_lighter, is_lightest }
+import ./preference { compressors_in, is_lighter, is_lightest, keeps_earlier, wins_ties }
 import ./safety { is_safe, restart_load, running_load, starting_load }
 import ./truck { Appliance, Generator, Load }
 import ./unplug { Split }
@@ -23,6 +23,9 @@ pub fn unplug_fewest(appliances: [Appliance], generator: Generator) -> Split {
   claim is_permutation(result.kept + result.unplugged, appliances)
   claim is_safe(result.kept, generator)
   claim is_lightest(result.unplugged, appliances, generator)
+  claim if appliances.all_distinct(each => each) {
+    wins_ties(result.unplugged, appliances, generator)
+  }
 
   count = appliances.size
   listed = List.filled_by(count, at => Candidate { appliance: appliances[at], bit: count - 1 - at })
@@ -34,6 +37,7 @@ pub fn unplug_fewest(appliances: [Appliance], generator: Generator) -> Split {
   proof choice_splits(order, best)
   proof permutation_map(order, numbered, each => each.appliance)
   proof best_is_lightest(numbered, order, best, generator)
+  proof best_wins_ties(numbered, order, best, generator)
   proof permutation_transitive(
     kept_by(order, best) + unplugged_by(order, best),
     appliances_of(order),

@@ -2,7 +2,7 @@
 import ./planner {
   Plan, has_true_figures, releases_most_first, reserved, sorted_order_decides, still_sorted,
 }
-import ./preference { is_lighter, is_lightest }
+import ./preference { is_lighter, is_lightest, wins_ties }
 import ./safety { is_impossible, is_safe, restart_load, running_load, starting_load, surges_within }
 import ./search
 import ./truck { Appliance, Generator, Load }
@@ -48,6 +48,11 @@ pub fn advise(plan: Plan, listed: [Appliance], generator: Generator) -> Advice {
   // needed.
   claim if result is :all(split) and plan.order.size <= 20 {
     is_lightest(split.unplugged, plan.order, generator)
+  }
+
+  // A tie keeps what comes earlier in the file, where no two appliances have the same name.
+  claim if result is :all(split) and listed.size <= 20 and listed.all_distinct(each => each) {
+    wins_ties(split.unplugged, listed, generator)
   }
 
   is_enough = is_enough_alone(plan, generator)

@@ -201,3 +201,95 @@ proof fn one_more(order: [Candidate], at: Int, choice: Int, generator: Generator
     start_is_safe(next, kept_by(order[at + 1..], choice), generator)
   }
 }
+
+proof fn lower_choice_differs_first(low: Int, high: Int, count: Int, bit: Bit) {
+  require bit < count <= max_appliances, 0 <= low <= high < 1 << count
+  require every above in bit + 1..count { has_bit(low, above) == has_bit(high, above) }
+  claim has_bit(high, bit) or not has_bit(low, bit)
+
+  same_top_bits(low, high, count, bit + 1)
+}
+
+proof fn same_top_bits(a: Int, b: Int, count: Int, from: Int) {
+  require 0 <= from <= count <= max_appliances, 0 <= a < 1 << count, 0 <= b < 1 << count
+  require every bit in from..count { has_bit(a, bit) == has_bit(b, bit) }
+  claim a >> from == b >> from
+  decreases count - from
+
+  if from < count {
+    same_top_bits(a, b, count, from + 1)
+    prove has_bit(a, from) == has_bit(b, from)
+  }
+}
+
+// If no two appliances are the same, a list has just those whose bits are set.
+proof fn list_shows_bit(listed: [Candidate], order: [Candidate], choice: Int, at: Int) {
+  require is_permutation(order, listed), appliances_of(listed).all_distinct(each => each)
+  require 0 <= at < listed.size
+  claim unplugged_by(order, choice).has(listed[at].appliance) == has_bit(choice, listed[at].bit)
+
+  order_is_ignored(order, listed, choice)
+  prove every each in listed {
+    if each.appliance == listed[at].appliance { each == listed[at] }
+  }
+}
+
+proof fn lower_choice_keeps_earlier(
+  listed: [Candidate],
+  order: [Candidate],
+  low: Int,
+  high: Int,
+  other: [Appliance],
+) {
+  require is_numbered(listed), is_permutation(order, listed), 0 <= low <= high < 1 << listed.size
+  require appliances_of(listed).all_distinct(each => each)
+  require is_permutation(unplugged_by(order, high), other)
+  claim keeps_earlier(unplugged_by(order, low), other, appliances_of(listed))
+
+  list = unplugged_by(order, low)
+  file = appliances_of(listed)
+  prove every at in 0..file.size {
+    list.has(file[at]) == has_bit(low, listed[at].bit)
+      and other.has(file[at]) == has_bit(high, listed[at].bit)
+  } by {
+    list_shows_bit(listed, order, low, at)
+    list_shows_bit(listed, order, high, at)
+  }
+
+  if file.find_where(each => list.has(each) != other.has(each)) is some(first) {
+    prove every bit in listed[first].bit + 1..listed.size {
+      has_bit(low, bit) == has_bit(high, bit)
+    } by {
+      at = listed.size - 1 - bit
+      prove listed[at].bit == bit and list.has(file[at]) == other.has(file[at])
+    }
+
+    lower_choice_differs_first(low, high, listed.size, listed[first].bit)
+  }
+}
+
+proof fn best_wins_ties(listed: [Candidate], order: [Candidate], best: Int, generator: Generator) {
+  require is_numbered(listed), is_permutation(order, listed), is_sorted(order)
+  require 0 <= best, beats_all(order, best, generator)
+  claim if appliances_of(listed).all_distinct(each => each) {
+    wins_ties(unplugged_by(order, best), appliances_of(listed), generator)
+  }
+
+  if appliances_of(listed).all_distinct(each => each) {
+    list = unplugged_by(order, best)
+    prove every kept: [Appliance] {
+      every other: [Appliance] {
+        if is_permutation(kept + other, appliances_of(listed)) and is_safe(kept, generator) {
+          is_lighter(list, other) or keeps_earlier(list, other, appliances_of(listed))
+        }
+      }
+    } by {
+      choice = choice_for(listed, other)
+      was_tried(listed, order, kept, other, generator)
+      prove beats(order, best, choice, generator)
+      if best <= choice {
+        lower_choice_keeps_earlier(listed, order, best, choice, other)
+      }
+    }
+  }
+}
