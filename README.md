@@ -117,7 +117,8 @@ These are only tested:
   appliances, every word and figure is compared with a model that tries every order and every set of
   restarts. The tests then unplug what a refusal names, and run the command again. How the columns
   line up is checked on a few fixed trucks.
-- That the program finishes in good time, on 200,000 appliances.
+- That the program finishes in good time, on 200,000 appliances, and when it searches among 20.
+- Which list a truck of more than 20 appliances gets, and the order in which a list is printed.
 
 A slip that leaves a valid file can't be noticed, such as 920 for 9200, a line that's missing, or
 stray text that ends up in a name. So check that the order lists everything that's aboard.

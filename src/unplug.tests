@@ -27,3 +27,21 @@ test "what's kept works, and nothing is unplugged needlessly" (small: model.Smal
     expect not model.some_order_works(split.kept + [each], truck.generator)
   }
 }
+
+// Appliances that draw nothing fill the truck, and never have to go.
+test "the list is searched for with 20 appliances, and not with 21" {
+  limits = generator(3, 4)
+  aboard = [
+    plain("oven", 3, 4),
+    compressor("fridge", 1, 1),
+    plain("a", 1, 1),
+    plain("b", 1, 1),
+    plain("c", 1, 1),
+  ]
+  (count, expected) = each((20, "oven c"), (21, "fridge a b c"))
+  idle = List.filled_by(count - aboard.size, at => plain("idle {at}", 0, 0))
+  listed = each(aboard + idle, idle + aboard)
+
+  :all(split) = advise(best_plan(listed, limits), listed, limits) else panic("one isn't enough")
+  expect split.unplugged.map(each => each.name).join(" ") == expected
+}

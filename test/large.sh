@@ -1,5 +1,6 @@
 #!/bin/sh
 # Runs the built program, $PROGRAM, on 200,000 appliances. Work that's quadratic wouldn't finish.
+# Then runs its search on 20, with names so long that copying them for each list wouldn't either.
 set -eu
 
 # Writes a truck that needs exactly 300,000 W continuous and 400,000 W of surge, with the given
@@ -38,3 +39,15 @@ write_truck 200000 400000
 expect_exit 1
 expect_lines 1 'continuous limit of 200000 W is exceeded by 100000 W'
 expect_lines 50000 '^  Fridge '
+
+# Half have to go, which leaves the most lists to choose from.
+awk 'BEGIN {
+  name = "x"
+  while (length(name) < 250000) name = name name
+  print "Generator: continuous 1000, surge 1000"
+  for (i = 1; i <= 10; i++) print "Heater " i " " name ": running 100, starting 100, no compressor"
+  for (i = 1; i <= 10; i++) print "Fridge " i " " name ": running 100, starting 100, compressor"
+}' > truck.txt
+expect_exit 1
+expect_lines 10 '^  Heater '
+expect_lines 0 '^  Fridge '
