@@ -463,6 +463,56 @@ test "an appliance is left out, even if its # has a no-break space or a byte-ord
   })
 }
 
+fn expect_crossed_out(contents: Str, line: Int) {
+  with_file(contents, () => {
+    expect run_command("truck.txt") == CommandResult {
+      exit_code: 2,
+      stderr: "loadcheck: truck.txt, line {line}: "
+        + "this could be a name or a comment. To leave it out, begin the line with # and a space\n",
+    }
+  })
+}
+
+test "a line that's crossed out the wrong way gets no verdict" with scenarios {
+  mark = each("#", "## ", "// ")
+  file = """
+    Generator: continuous 5000, surge 6500
+    {mark}Fridge: running 400, starting 9200, compressor
+    Lights: running 150, starting 150, no compressor
+    """
+  expect_crossed_out(file, 2)
+}
+
+test "the line that's crossed out is pointed out, and not a numbered name" with scenarios {
+  file = """
+    Generator: continuous 5000, surge 6500
+    #2 fryer: running 1500, starting 1500, no compressor
+    Lights: running 150, starting 150, no compressor
+    // Fridge: running 400, starting 1200, compressor
+    """
+  expect_crossed_out(file, 4)
+}
+
+test "a name may begin with # and a digit, or have # or // further in" with scenarios {
+  file = """
+    Generator: continuous 5000, surge 6500
+    #2 fryer: running 1500, starting 1500, no compressor
+    Fridge #1: running 400, starting 1200, compressor
+    Mixer 1//2: running 300, starting 900, no compressor
+    """
+  expect_output(file, 0, """
+    SAFE in this order. Let each appliance settle before you switch on the next.
+
+    Step  Switch on               Continuous spare  Surge spare
+       1  Mixer 1//2                        4700 W       5600 W
+       2  #2 fryer                          3200 W       4700 W
+       3  Fridge #1 (compressor)            2800 W       3500 W
+          Rest of the day                   2800 W       3500 W
+
+    Surge spare is what's left if all the compressors that are on restart at once.
+    """)
+}
+
 test "lost output exits with 3" with scenarios {
   with_file(tacos.utf8_lossy(), () => {
     process = start_command("truck.txt")
