@@ -266,6 +266,50 @@ test "lines that look the same mean the same" {
   }
 }
 
+type Start = comment | crossed_out | name
+
+// What the owner says that a line's first two characters make of it.
+table start_of(first: Char, second: Char) -> Start {
+  '#' | ' '       => :comment
+  '#' | '0'..='9' => :name
+  '#' | _         => :crossed_out
+  '/' | '/'       => :crossed_out
+  _   | _         => :name
+}
+
+fn is_told_how_to_leave_out(line: Str) -> Bool {
+  _ = appliances_in(line) catch mistake {
+    return mistake.line == 2 and mistake.problem.message.contains("with # and a space")
+  }
+
+  false
+}
+
+test "however a line begins, it's counted only if it can't have been crossed out" {
+  first = each('#', '/', '-', '2', 'F')
+  indent = each("", " \t", "\u{a0}", "\u{feff} \u{200b}")
+  unseen = each("", "\u{200b}", "\u{fe0f}\u{ad}")
+
+  // All of ASCII that can be seen, a letter beyond it, and digits that aren't from 0 to 9.
+  for second in List.filled_by(95, at => Char(u8(32 + at))) + ['é', '٢', '２', '²'] {
+    typed = "{first}{unseen}{second}Fridge"
+    line = "{indent}{typed}: running 1, starting 2, compressor"
+    match start_of(first, second) {
+      :comment => expect appliances_in(line).is_empty()
+      :crossed_out => expect is_told_how_to_leave_out(line)
+      :name => expect appliances_in(line).map(each => each.running) == [1]
+    }
+  }
+}
+
+test "a line that's crossed out is refused, whatever follows the mark" {
+  mark = each("//", "// ", "##", "## ", "#-")
+  rests = Line.all.map(row => "{row.text}") + BadLine.all.map(row => "{row.text}")
+  for rest in rests + ["Generator: continuous 1, surge 2 Fan: running 1, starting 1, compressor"] {
+    expect is_told_how_to_leave_out("{mark}{rest}")
+  }
+}
+
 test "one damaged byte never makes an appliance vanish" {
   ending = each("\n", "\r\n")
   lines: List<Text> = [
