@@ -1,9 +1,9 @@
 # Notes
 
 ## Open questions about the spec
-- **Should `#Fridge: ...`, with no space, leave the fridge out?** We say no, so that `#2 fryer` is
-  never lost. But an owner who meant to leave it out may be told NOT SAFE, with `#Fridge` in the
-  list of what to unplug. `## Fridge` and `// Fridge` are names too. We could refuse such names.
+- **Should other marks that may cross a line out be refused too?** We refuse just the two that the
+  owner named. So `; Fridge`, `-- Fridge`, `/* Fridge` and a full-width `＃Fridge` are names, and are
+  counted. That can give NOT SAFE for a truck that's safe, but never the reverse.
 
 ## Rules that must always hold
 1. An order that I'm given never overloads my generator, at any step or later in the day, whichever
@@ -34,7 +34,7 @@
   names that differ only in those count as the same name too. A name is printed as it was typed.
 - A file is UTF-8, with LF or CR LF line endings. A control character within a line is refused, even
   in a comment, unless it's a tab. So is a mark that changes the direction of text.
-- `#` with no space after it begins a name, as in `#2 fryer`.
+- A `#` alone on its line is a comment. A `#` or `//` further into a name is part of it.
 - Names need no quotes, and have no limit on their length.
 - A name may have colons and commas, but not one that's followed by watts, as in `: running 400` or
   `, surge 6500`. Nor may it have two numbers along with both `running` and `starting`, or both

@@ -25,6 +25,9 @@ The file lists the generator and each appliance, in whole watts:
 - Write `compressor` for anything that restarts by itself, and `no compressor` for the rest.
 - Give each appliance its own name. To leave one out, begin its line with `#` and a space. The
   tool reminds you of each such line on standard error, in case it's an accident.
+- A `#` straight before a digit doesn't leave a line out: `#2 fryer` is a name, and is counted. A
+  line that begins with `//`, or with `#` and then anything but a space or a digit from 0 to 9, is
+  refused as a mistake.
 - Give each appliance and each comment a line of its own.
 
 It prints:
@@ -109,8 +112,8 @@ These are proved of the command, for any file:
 These are only tested:
 
 - Making sense of one line: its name and watts, and whether it's a comment or has a mistake. The
-  tests replace and delete each byte of a small file, run lines of each kind together, and retype
-  lines with odd spaces and invisible characters.
+  tests replace and delete each byte of a small file, run lines of each kind together, cross them
+  out, and retype them with odd spaces and invisible characters.
 - Accepting a file that has no mistake, refusing a repeated name or a second generator, and the
   reminder about a comment that has watts.
 - Turning the planner's answers into text, and printing it. On generated trucks of up to five

@@ -12,6 +12,7 @@ import ./truck { Appliance, Generator, Truck, Watts }
 pub table Problem   | message: Str {
   not_utf8          | "this isn't UTF-8 text"
   control_character | "this line has a control character in it"
+  crossed_out       | "this could be a name or a comment. To leave it out, begin the line with # and a space"
   joined_lines      | "this looks like two lines run together, so give each a line of its own"
   bad_generator     | "expected a line like \"Generator: continuous 5000, surge 6500\""
   bad_appliance     | "expected a line like \"Fridge: running 700, starting 2200, compressor\""
@@ -104,12 +105,13 @@ pub fn parse(contents: [u8]) -> Reading {
 fn parse_line(bytes: [u8]) -> Entry {
   text = bytes.utf8() else fail Problem.not_utf8
   typed = unicode.trim(text).replace("\t", " ")
+  line = as_seen(typed)
+  if may_be_crossed_out(line) { fail Problem.crossed_out }
 
   // This covers comments too. An editor may show a lone CR as a line break, and the appliance after
   // it would be lost in the comment.
   if typed.chars.any(char => char.is_unsafe_to_print()) { fail Problem.control_character }
 
-  line = as_seen(typed)
   if line.is_empty() or line == "#" { return :nothing }
 
   // A comment needs its space, so that "#2 fryer" is an appliance.
@@ -135,6 +137,14 @@ fn as_seen(text: Str) -> Text {
   }
 
   unicode.words(visible).join(" ")
+}
+
+// Whether the line begins with a mark that could be meant for a comment, or be part of a name.
+fn may_be_crossed_out(line: Str) -> Bool {
+  match line.bytes {
+    ['#', next, ..] => next != ' ' and not next.is_digit()
+    else => line.starts_with("//")
+  }
 }
 
 fn parse_comment(line: Str) -> Entry {

@@ -18,7 +18,7 @@ test "case, spacing, comments, Windows line endings and the generator's place do
     == Truck { generator: samples.generator(3, 3), appliances: [compressor("Café: left", 1, 2)] }
 }
 
-test "a name that begins with # isn't a comment" {
+test "a name that begins with # and a digit isn't a comment" {
   expect appliances_in("#2 fryer: running 1, starting 1, no compressor")
     == [plain("#2 fryer", 1, 1)]
   expect appliances_in("# Fryer: running 1, starting 1, no compressor").is_empty()
@@ -38,6 +38,8 @@ table BadLine    | text: Str                                       | problem: Pr
   no_colon       | "a running 1, starting 2, compressor"           | :bad_appliance
   stray_colon    | "a: running 1, starting: 2, compressor"         | :bad_appliance
   no_name        | ": running 1, starting 2, compressor"           | :bad_appliance
+  no_space       | "#a: running 1, starting 2, compressor"         | :crossed_out
+  slashes        | "// a: running 1, starting 2, compressor"       | :crossed_out
   no_starting    | "a: running 1, compressor"                      | :bad_appliance
   swapped        | "a: starting 2, running 1, compressor"          | :bad_appliance
   no_kind        | "a: running 1, starting 2"                      | :bad_compressor
