@@ -35,14 +35,8 @@ pub fn unplug_fewest(appliances: [Appliance], generator: Generator) -> Split {
 
   prove appliances_of(numbered) == appliances
   proof choice_splits(order, best)
-  proof permutation_map(order, numbered, each => each.appliance)
   proof best_is_lightest(numbered, order, best, generator)
   proof best_wins_ties(numbered, order, best, generator)
-  proof permutation_transitive(
-    kept_by(order, best) + unplugged_by(order, best),
-    appliances_of(order),
-    appliances,
-  )
   split_by(order, best)
 }
 
@@ -62,6 +56,7 @@ fn best_choice(order: [Candidate], generator: Generator) -> Int {
   claim is_safe(kept_by(order, result), generator)
   claim beats_all(order, result, generator)
 
+  // Unplugging everything always works, so that's the choice to beat.
   everything = (1 << order.size) - 1
   prove every each in order { has_bit(everything, each.bit) } by {
     lowest_bits_are_set(order.size, each.bit)
@@ -105,6 +100,8 @@ fn rest_fits(order: [Candidate], choice: Int, generator: Generator) -> Bool {
   for at, each in order {
     invariant continuous_spare == generator.continuous - running_load(kept_by(order[..at], choice))
     invariant surge_spare == generator.surge - restart_load(kept_by(order[..at], choice))
+
+    // The loop stops at the first overload, so what's been kept so far is safe.
     invariant is_safe(kept_by(order[..at], choice), generator)
 
     proof one_more(order, at, choice, generator)

@@ -126,6 +126,8 @@ fn keep_what_fits(order: [Appliance], generator: Generator) -> Split {
     invariant continuous_spare == generator.continuous - running_load(kept)
     invariant surge_spare == generator.surge - restart_load(kept)
     invariant none_could_stay(unplugged, kept, generator)
+
+    // An appliance is only kept if it fits, so what's kept is safe all along.
     invariant is_safe(kept, generator)
 
     // What's kept is sorted. So an appliance that doesn't fit last fits nowhere.

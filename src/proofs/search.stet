@@ -45,6 +45,7 @@ proof fn adding_top_bit(rest: Int, top: Bit, bit: Bit) {
   claim not has_bit(rest, top)
 }
 
+// A choice neither loses nor repeats an appliance.
 proof fn choice_splits(candidates: [Candidate], choice: Int) {
   claim is_permutation(
     kept_by(candidates, choice) + unplugged_by(candidates, choice),
@@ -58,7 +59,6 @@ proof fn choice_splits(candidates: [Candidate], choice: Int) {
     each => not has_bit(choice, each.bit),
     each => has_bit(choice, each.bit),
   )
-  permutation_map(kept + unplugged, candidates, each => each.appliance)
   prove appliances_of(kept + unplugged) == appliances_of(kept) + appliances_of(unplugged)
 }
 
@@ -82,6 +82,7 @@ spec fn choice_for(listed: [Candidate], list: [Appliance]) -> Int {
   (1 << (listed.size - 1)) + choice_for(listed[1..], list.without(at))
 }
 
+// The first appliance settles the top bit, and the rest settle the bits below it.
 proof fn every_list_has_a_choice(listed: [Candidate], kept: [Appliance], list: [Appliance]) {
   require is_numbered(listed), is_permutation(kept + list, appliances_of(listed))
   claim is_permutation(unplugged_by(listed, choice_for(listed, list)), list)
@@ -168,10 +169,6 @@ spec fn is_cost(figures: (Int, Int, Int), order: [Candidate], choice: Int) -> Bo
 proof fn start_is_safe(start: [Appliance], rest: [Appliance], generator: Generator) {
   require is_safe(start + rest, generator)
   claim is_safe(start, generator)
-
-  prove every step in 0..start.size {
-    starting_load(start, step) == starting_load(start + rest, step)
-  }
 }
 
 proof fn last_fits(start: [Appliance], last: Appliance, generator: Generator) {
@@ -179,10 +176,9 @@ proof fn last_fits(start: [Appliance], last: Appliance, generator: Generator) {
   claim is_safe(start + [last], generator)
     == (running_load(start) + last.running <= generator.continuous
       and restart_load(start) + last.starting <= generator.surge)
-
-  prove starting_load(start + [last], start.size) == restart_load(start) + last.starting
 }
 
+// One turn of `rest_fits`: what the next appliance adds, and when that's still safe.
 proof fn one_more(order: [Candidate], at: Int, choice: Int, generator: Generator) {
   require 0 <= at < order.size, is_safe(kept_by(order[..at], choice), generator)
 
@@ -196,12 +192,12 @@ proof fn one_more(order: [Candidate], at: Int, choice: Int, generator: Generator
 
   last_fits(start, order[at].appliance, generator)
   prove order == order[..at + 1] + order[at + 1..]
-  prove kept_by(order, choice) == next + kept_by(order[at + 1..], choice)
   if is_safe(kept_by(order, choice), generator) {
     start_is_safe(next, kept_by(order[at + 1..], choice), generator)
   }
 }
 
+// Where two choices first differ, from the top, it's the higher that has the bit.
 proof fn lower_choice_differs_first(low: Int, high: Int, count: Int, bit: Bit) {
   require bit < count <= max_appliances, 0 <= low <= high < 1 << count
   require every above in bit + 1..count { has_bit(low, above) == has_bit(high, above) }
@@ -229,9 +225,6 @@ proof fn list_shows_bit(listed: [Candidate], order: [Candidate], choice: Int, at
   claim unplugged_by(order, choice).has(listed[at].appliance) == has_bit(choice, listed[at].bit)
 
   order_is_ignored(order, listed, choice)
-  prove every each in listed {
-    if each.appliance == listed[at].appliance { each == listed[at] }
-  }
 }
 
 proof fn lower_choice_keeps_earlier(
@@ -252,6 +245,7 @@ proof fn lower_choice_keeps_earlier(
     list.has(file[at]) == has_bit(low, listed[at].bit)
       and other.has(file[at]) == has_bit(high, listed[at].bit)
   } by {
+    // The same lemma gives each half.
     list_shows_bit(listed, order, low, at)
     list_shows_bit(listed, order, high, at)
   }

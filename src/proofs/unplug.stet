@@ -75,6 +75,5 @@ proof fn lightest_needs_each(
     }
   } by {
     prove is_permutation(order + unplugged.without(at), appliances)
-    prove is_lighter(unplugged.without(at), unplugged)
   }
 }
