@@ -1,30 +1,38 @@
 # Notes
 
 ## Open questions about the spec
-- **Should other marks that may cross a line out be refused too?** We refuse just the two that the
-  owner named. So `; Fridge`, `-- Fridge`, `/* Fridge` and a full-width `＃Fridge` are names, and are
-  counted. That can give NOT SAFE for a truck that's safe, but never the reverse.
+None.
 
 ## Rules that must always hold
 1. An order that I'm given never overloads my generator, at any step or later in the day, whichever
    compressors restart and whenever they do.
 2. The order has every appliance that I listed, exactly once.
 3. I'm never told that my setup is impossible when some order would work.
-4. The spare capacity that I'm shown is what's really left at the worst moment.
+4. The spare capacity that I'm shown is what's really left at the worst moment. For a numbered step,
+   that's as its appliance starts. For the rest of the day, it allows for the worst marked restart.
 5. A refusal names each limit that's exceeded, and by how much. No order could do with less.
-6. If I unplug what I'm told to, the rest works.
+6. If I unplug what I'm told to, the rest works, marked restarts included.
 7. With up to 20 appliances, I'm never told to unplug more of them than I have to.
 8. A mistake in my file is pointed out. It's never skipped or guessed at.
+9. When I'm told SAFE, restarting a marked appliance never overloads my generator, whichever
+   compressors restart.
+10. Nor does restarting any other: either it isn't listed in the warning, or I switch off the steps
+    shown and then put them back in order.
 
 ## Other rules
-- Restarts count against the surge limit only. The continuous limit applies to running watts.
+- Restarts count against the surge limit only, even those by hand. The continuous limit applies to
+  running watts.
 - One appliance is started by hand at a time, and only compressors restart by themselves.
 - A load that's exactly at a limit is safe. The tool adds no margin of its own.
 - Appliances that give back the same watts after starting keep the file's order. Every compressor
   gives back none, so compressors come after all the other appliances that surge.
 - A refusal prints no order, so that nobody follows an unsafe one. It goes to standard output.
-- If several steps reach the highest load, a refusal names the first. Both lists of what to unplug
-  follow the best order.
+- If several steps reach the highest load, a refusal names the first. If only marked restarts reach
+  it, it names the first of those in the best order. Both lists of what to unplug follow that order.
+- The warning lists exactly the unmarked appliances whose restart could exceed the surge limit, in
+  the order of their steps. A refusal has no warning.
+- The mark, `restarted by hand`, counts only as the last field of a line, after `no compressor`. On a
+  compressor it's a mistake, and so is any other extra field. In a name, it's part of the name.
 - A file has exactly one generator line, anywhere in it, and its surge limit is at least its
   continuous limit. No appliance can be named "Generator".
 - A file with no appliances is safe, and the tool says that there's nothing to switch on.
@@ -35,12 +43,14 @@
 - A file is UTF-8, with LF or CR LF line endings. A control character within a line is refused, even
   in a comment, unless it's a tab. So is a mark that changes the direction of text.
 - A `#` alone on its line is a comment. A `#` or `//` further into a name is part of it.
+- A line that begins with `;`, `--`, `/*` or a full-width `＃` isn't crossed out. That's the start of
+  a name, and the appliance is counted.
 - Names need no quotes, and have no limit on their length.
 - A name may have colons and commas, but not one that's followed by watts, as in `: running 400` or
   `, surge 6500`. Nor may it have two numbers along with both `running` and `starting`, or both
   `continuous` and `surge`. Such a name has watts, and is refused as two lines that have run
   together.
-- So is a comment that has watts, and then ends with an appliance's line.
+- So is a comment that has watts, and then ends with an appliance's line, marked or not.
 - Any other comment that has watts is a comment. It gets a reminder that they aren't counted, on
   standard error alone. The verdict and the exit code don't change.
 - Only the first mistake in a file is reported, with its line number.
