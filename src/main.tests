@@ -421,6 +421,36 @@ test "a lost line break gets no verdict" with scenarios {
   })
 }
 
+test "a marked line that has run into a comment gets no verdict" with scenarios {
+  file = """
+    Generator: continuous 5000, surge 6500
+    # Fridge: running 400, starting 1200, compressor Blender: running 700, starting 1400, no compressor, restarted by hand
+    Lights: running 150, starting 150, no compressor
+    """
+  with_file(file, () => {
+    expect run_command("truck.txt") == CommandResult {
+      exit_code: 2,
+      stderr: "loadcheck: truck.txt, line 2: "
+        + "this looks like two lines run together, so give each a line of its own\n",
+    }
+  })
+}
+
+test "a compressor can't be marked" with scenarios {
+  file = """
+    Generator: continuous 5000, surge 6500
+    Lights: running 150, starting 150, no compressor
+    Fridge: running 400, starting 1200, compressor, restarted by hand
+    """
+  with_file(file, () => {
+    expect run_command("truck.txt") == CommandResult {
+      exit_code: 2,
+      stderr: "loadcheck: truck.txt, line 3: "
+        + "a compressor's restarts are already counted, so leave out \", restarted by hand\"\n",
+    }
+  })
+}
+
 test "a line with no punctuation can't hide in the next appliance's name" with scenarios {
   file = """
     Generator: continuous 5000, surge 6500

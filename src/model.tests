@@ -5,15 +5,21 @@ import ./truck { Appliance, Generator, Truck }
 // The numbers are small, so that ties and loads exactly at a limit are common.
 type Few = Int where 0 <= it <= 6
 type Limit = Int where 0 <= it <= 20
-data Drawn { running: Few, extra: Few, has_compressor: Bool }
+type Kind = plain | compressor | marked
+data Drawn { running: Few, extra: Few, kind: Kind }
 type DrawnList = List<Drawn> where it.size <= 5
 pub data SmallTruck { continuous: Limit, extra: Limit, appliances: DrawnList }
 
 pub fn SmallTruck.truck(self) -> Truck {
   var appliances = List<Appliance>()
   for at, drawn in @appliances {
-    Drawn { running, extra, has_compressor } = drawn
-    appliances.push(Appliance { name: "a{at}", running, starting: running + extra, has_compressor })
+    appliances.push(Appliance {
+      name: "a{at}",
+      running: drawn.running,
+      starting: drawn.running + drawn.extra,
+      has_compressor: drawn.kind == :compressor,
+      is_marked: drawn.kind == :marked,
+    })
   }
 
   generator = Generator { continuous: @continuous, surge: @continuous + @extra }

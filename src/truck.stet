@@ -9,7 +9,13 @@ pub type Load = i128
 pub data Generator { continuous: Watts, surge: Watts } where continuous <= surge
 
 // `starting` is all that the appliance draws as it starts, and not an addition to `running`.
-pub data Appliance { name: Text, running: Watts, starting: Watts, has_compressor: Bool }
-  where running <= starting
+// `is_marked` says that the owner may start it again by hand at any time.
+pub data Appliance {
+  name: Text,
+  running: Watts,
+  starting: Watts,
+  has_compressor: Bool,
+  is_marked: Bool,
+} where running <= starting and not (has_compressor and is_marked)
 
 pub data Truck { generator: Generator, appliances: List<Appliance> }

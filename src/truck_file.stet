@@ -4,6 +4,7 @@
 //     Generator: continuous 5000, surge 6500
 //     Fridge: running 700, starting 2200, compressor
 //     Griddle: running 1500, starting 1500, no compressor
+//     Blender: running 700, starting 1400, no compressor, restarted by hand
 //
 // Nothing has a default, since a load that's left out would make an unsafe order look safe.
 import unicode
@@ -16,7 +17,8 @@ pub table Problem   | message: Str {
   joined_lines      | "this looks like two lines run together, so give each a line of its own"
   bad_generator     | "expected a line like \"Generator: continuous 5000, surge 6500\""
   bad_appliance     | "expected a line like \"Fridge: running 700, starting 2200, compressor\""
-  bad_compressor    | "an appliance's line has to end with \", compressor\" or \", no compressor\""
+  bad_compressor    | "an appliance's line has to end with \"compressor\", \"no compressor\" or \"no compressor, restarted by hand\", after a comma"
+  marked_compressor | "a compressor's restarts are already counted, so leave out \", restarted by hand\""
   bad_watts         | "write watts as a whole number, with only digits, like 1500"
   too_many_watts    | "this number is too large"
   low_surge         | "the surge limit can't be below the continuous limit"
@@ -32,6 +34,8 @@ pub data Mistake { line: Int?, problem: Problem }
 // A comment that has run into an appliance's line looks just like an appliance that's left out on
 // purpose. So `comments_with_watts` has the numbers of those lines, for the owner to check.
 pub data Reading { truck: Truck, comments_with_watts: List<Int> }
+
+const hand_mark = "restarted by hand"
 
 type Entry = nothing | comment_with_watts | generator(Generator) | appliance(Appliance)
 
@@ -149,11 +153,21 @@ fn may_be_crossed_out(line: Str) -> Bool {
 
 fn parse_comment(line: Str) -> Entry {
   // A line that's left out has run into an appliance that isn't.
-  if has_two_entries(line) and line.lower_ascii().ends_with("compressor") {
-    fail Problem.joined_lines
-  }
+  if has_two_entries(line) and ends_like_appliance(line) { fail Problem.joined_lines }
 
   if has_watts(line) { :comment_with_watts } else { :nothing }
+}
+
+fn ends_like_appliance(line: Str) -> Bool {
+  lower = line.lower_ascii()
+  (before, last) = lower.cut_last(',')
+  unmarked = if last is some(field) and field.trim() == hand_mark {
+    before.trim()
+  } else {
+    lower[..]
+  }
+
+  unmarked.ends_with("compressor")
 }
 
 fn has_two_entries(line: Str) -> Bool {
@@ -216,13 +230,15 @@ fn parse_appliance(name: Str, fields: [Text]) -> Appliance {
   starting = parse_watts(fields[1].strip_prefix("starting ") else fail Problem.bad_appliance)
   if starting < running { fail Problem.low_starting }
 
-  has_compressor = match fields[2..] {
-    ["compressor"] => true
-    ["no compressor"] => false
+  (has_compressor, is_marked) = match fields[2..] {
+    ["compressor"] => (true, false)
+    ["no compressor"] => (false, false)
+    ["no compressor", last] if last == hand_mark => (false, true)
+    ["compressor", last] if last == hand_mark => fail Problem.marked_compressor
     else => fail Problem.bad_compressor
   }
 
-  Appliance { name, running, starting, has_compressor }
+  Appliance { name, running, starting, has_compressor, is_marked }
 }
 
 fn parse_watts(digits: Str) -> Watts {

@@ -1,5 +1,5 @@
 import ./model
-import ./samples { compressor, file_for, plain }
+import ./samples { compressor, file_for, marked, plain }
 
 const generator_line = "Generator: continuous 10, surge 20\n"
 
@@ -24,6 +24,21 @@ test "a name that begins with # and a digit isn't a comment" {
   expect appliances_in("# Fryer: running 1, starting 1, no compressor").is_empty()
 }
 
+test "a name may begin with a mark that crosses out a line in other formats" {
+  name = each("; Fridge", "-- Fridge", "/* Fridge", "＃Fridge")
+  expect appliances_in("{name}: running 1, starting 2, compressor") == [compressor(name, 1, 2)]
+}
+
+test "an appliance may be marked, in any case and with any spacing" {
+  ending = each(", restarted by hand", " ,RESTARTED\tBy  hand \r", ",\u{a0}Restarted by Hand")
+  expect appliances_in("a: running 1, starting 2, no compressor{ending}") == [marked("a", 1, 2)]
+}
+
+test "the mark's words in a name mark nothing" {
+  name = "Blender, restarted by hand"
+  expect appliances_in("{name}: running 1, starting 2, no compressor") == [plain(name, 1, 2)]
+}
+
 test "a name keeps the invisible characters that shape it" {
   name = each("یخ\u{200c}چال", "👩\u{200d}🍳 grill", "Freezer ❄\u{fe0f}")
   expect appliances_in("{name}: running 1, starting 2, compressor") == [compressor(name, 1, 2)]
@@ -45,6 +60,13 @@ table BadLine    | text: Str                                       | problem: Pr
   no_kind        | "a: running 1, starting 2"                      | :bad_compressor
   misspelled     | "a: running 1, starting 2, compresor"           | :bad_compressor
   both_kinds     | "a: running 1, starting 2, no compressor, compressor" | :bad_compressor
+  marked_fridge  | "a: running 1, starting 2, compressor, restarted by hand" | :marked_compressor
+  only_mark      | "a: running 1, starting 2, restarted by hand"   | :bad_compressor
+  mark_first     | "a: running 1, starting 2, restarted by hand, no compressor" | :bad_compressor
+  other_field    | "a: running 1, starting 2, no compressor, restarted" | :bad_compressor
+  empty_field    | "a: running 1, starting 2, no compressor,"      | :bad_compressor
+  after_mark     | "a: running 1, starting 2, no compressor, restarted by hand, often" | :bad_compressor
+  marked_limits  | "Generator: continuous 1, surge 2, restarted by hand" | :bad_generator
   negative       | "a: running -1, starting 2, compressor"         | :bad_watts
   fraction       | "a: running 1.5, starting 2, compressor"        | :bad_watts
   thousands      | "a: running 1, starting 2,200, compressor"      | :bad_watts
@@ -89,6 +111,7 @@ test "a line that has run into the next is refused" {
     "Café: left :\tRUNNING\t400 ,\u{a0}Starting \u{a0}9200,no compressor",
     "Fridge running 400, starting 9200, compressor",
     "Fridge: running 400",
+    "Blender: running 7, starting 9, no compressor, restarted by hand",
     "Fridge:  running   400,  starting  9200,  compressor",
     "Generator: continuous 1, surge 2",
     "Generator: continuous 1",
@@ -97,6 +120,7 @@ test "a line that has run into the next is refused" {
   gap = each("", " ", "\t", ", ", ":", "; ")
   second = each(
     "Lights: running 1, starting 1, no compressor",
+    "Mixer: running 1, starting 2, no compressor, restarted by hand",
     "# old: running 300, starting 900, compressor",
     "Generator: continuous 1, surge 2",
   )
@@ -167,7 +191,13 @@ test "however a line is written, no name or comment swallows its watts unnoticed
 test "a line that's left out can't take the next appliance with it" {
   first =
     each("# Fryer: running 1, starting 1, no compressor", "# Generator: continuous 1, surge 2")
-  expect appliances_in("{first} Fridge: running 1, starting 2, Compressor") fails Mistake {
+  ending = each(
+    "Compressor",
+    "no compressor, restarted by hand",
+    "no compressor ,Restarted\u{a0} BY hand ",
+    "compressor, restarted by hand",
+  )
+  expect appliances_in("{first} Fridge: running 1, starting 2, {ending}") fails Mistake {
     line: 2,
     problem: :joined_lines,
   }
@@ -181,8 +211,10 @@ test "just the comments that have watts are pointed out" {
     # Fryer: running 1, starting 1, no compressor (broken: ask Sam)
     # In winter: running 300. In summer: running 400.
     # Keep the fan running for 5 minutes before starting the fryer
+    # In winter: running 300. In summer: running 400, restarted by hand
+    # Mixer: running 1, starting 2, no compressor, restarted by hand
     """
-  expect parse(text).comments_with_watts == [2, 4, 5]
+  expect parse(text).comments_with_watts == [2, 4, 5, 7, 8]
 }
 
 table Line  | text: Str   | running: Int {
@@ -193,6 +225,7 @@ table Line  | text: Str   | running: Int {
   fridge    | "Fridge: running 1, starting 9, compressor" | 1
   fan       | "Roof: fan:RUNNING\t2 ,starting 9,no compressor" | 2
   numbered  | "#2 fryer: running 4, starting 9, no compressor" | 4
+  blender   | "Blender: running 16, starting 20, no compressor, restarted by hand" | 16
 }
 
 test "whichever line breaks are lost, every appliance is counted or its line is pointed out" {
@@ -249,7 +282,9 @@ fn look_alikes(line: Str) -> List<Text> {
 // All that's read from a file, but for how its names are typed.
 fn meaning(contents: Str) -> Text {
   reading = parse(contents) catch mistake { return "line {mistake.line else 0}: {mistake.problem}" }
-  loads = reading.truck.appliances.map(each => (each.running, each.starting, each.has_compressor))
+  loads = reading.truck.appliances.map(
+    each => (each.running, each.starting, each.has_compressor, each.is_marked)
+  )
   "{reading.truck.generator} {loads} {reading.comments_with_watts}"
 }
 
@@ -312,12 +347,13 @@ test "a line that's crossed out is refused, whatever follows the mark" {
   }
 }
 
-test "one damaged byte never makes an appliance vanish" {
+test "one damaged byte never makes an appliance or its mark vanish" {
   ending = each("\n", "\r\n")
   lines: List<Text> = [
     "Fridge: running 1, starting 2, compressor",
     "Generator: continuous 10, surge 20",
     "Fan: running 3, starting 4, no compressor",
+    "Blender: running 7, starting 8, no compressor, restarted by hand",
     "Freezer: running 5, starting 6, compressor",
   ]
   file = concat([lines.join(ending), ending])
@@ -328,7 +364,8 @@ test "one damaged byte never makes an appliance vanish" {
 
     for contents in damaged {
       reading = parse(contents) catch _ { continue }
-      expect reading.truck.appliances.map(each => each.has_compressor) == [true, false, true]
+      expect reading.truck.appliances.map(each => each.has_compressor) == [true, false, false, true]
+      expect reading.truck.appliances.map(each => each.is_marked) == [false, false, true, false]
     }
   }
 }
