@@ -1,5 +1,5 @@
 // Works out all that the program should print for a small truck, from the slow model alone.
-import ./model { highest_draw, some_order_works, step_peak }
+import ./model { rest_of_day_peak, restart_peak, some_order_works, step_peak }
 import ./truck { Appliance, Generator, Truck }
 
 // Leaves one space between words. The tests on fixed trucks check how the columns line up.
@@ -30,8 +30,13 @@ fn safe_order(order: [Appliance], generator: Generator) -> Text {
   }
 
   all_day = generator.continuous - order.sum(each => each.running)
-  text += "Rest of the day {all_day} W {generator.surge - highest_draw(order)} W\n"
-  text + "\nSurge spare is what's left if all the compressors that are on restart at once.\n"
+  text += "Rest of the day {all_day} W {generator.surge - rest_of_day_peak(order)} W\n"
+  text += "\nSurge spare is what's left if all the compressors that are on restart at once.\n"
+  if order.any(each => each.is_marked) {
+    text += "The rest of the day also allows for one restart by hand at a time.\n"
+  }
+
+  text
 }
 
 fn overloads(order: [Appliance], generator: Generator) -> Text {
@@ -66,7 +71,13 @@ fn first_moment_at(peak: Int, order: [Appliance]) -> Text {
     }
   }
 
-  panic("no step reaches the peak")
+  for at, appliance in order {
+    if appliance.is_marked and restart_peak(order, at) == peak {
+      return "{appliance.name} starts again later in the day"
+    }
+  }
+
+  panic("nothing reaches the peak")
 }
 
 fn advice(order: [Appliance], truck: Truck) -> Text {

@@ -2,7 +2,7 @@
 import server/scenarios { CommandResult, run_command, start_command }
 import ./expected_output
 import ./model
-import ./samples { compressor, generator, plain }
+import ./samples { compressor, generator, marked, plain }
 import ./truck { Truck }
 
 const tacos: [u8] = embed "../examples/tacos.txt"
@@ -286,6 +286,101 @@ test "a truck of 21 appliances keeps each one that fits in its turn" with scenar
     """)
 }
 
+fn tacos_with_marked_blender() -> Text {
+  tacos.utf8_lossy().replace("1400, no compressor", "1400, no compressor, restarted by hand")
+}
+
+test "the rest of the day allows for the worst marked restart, and just one at a time"
+    with scenarios {
+  file = """
+    Generator: continuous 3000, surge 4000
+    Fridge: running 400, starting 1200, compressor
+    Microwave: running 1200, starting 1700, No Compressor,  Restarted  By Hand
+    Blender: running 700, starting 1400, no compressor, restarted by hand
+    Lights: running 150, starting 150, no compressor
+    """
+  expect_output(file, 0, """
+    SAFE in this order. Let each appliance settle before you switch on the next.
+
+    Step  Switch on            Continuous spare  Surge spare
+       1  Blender                        2300 W       2600 W
+       2  Microwave                      1100 W       1600 W
+       3  Fridge (compressor)             700 W        900 W
+       4  Lights                          550 W        750 W
+          Rest of the day                 550 W         50 W
+
+    Surge spare is what's left if all the compressors that are on restart at once.
+    The rest of the day also allows for one restart by hand at a time.
+    """)
+}
+
+test "refuses a marked appliance whose restart could overload the generator" with scenarios {
+  file = tacos_with_marked_blender()
+  expect_output(file, 1, """
+    NOT SAFE in any order.
+
+    The surge limit of 6500 W is exceeded by 150 W.
+    Even in the best order, the load reaches 6650 W
+    when Blender starts again later in the day.
+
+    Unplug any ONE of these, and check again for the order:
+
+      Appliance             Running  Starting
+      Exhaust fan             600 W    1800 W
+      Blender                 700 W    1400 W
+      Fridge (compressor)     400 W    1200 W
+      Freezer (compressor)    500 W    1500 W
+      Griddle                1800 W    1800 W
+      Lights                  150 W     150 W
+    """)
+}
+
+test "names the first marked restart that peaks, and unplugging it leaves the next" with scenarios {
+  file = """
+    Generator: continuous 2000, surge 2500
+    Fridge: running 400, starting 1200, compressor
+    Mixer: running 200, starting 1100, no compressor, restarted by hand
+    Blender: running 300, starting 1200, no compressor, restarted by hand
+    Slicer: running 200, starting 1000, no compressor, restarted by hand
+    Lights: running 150, starting 150, no compressor
+    """
+  expect_output(file, 1, """
+    NOT SAFE in any order.
+
+    The surge limit of 2500 W is exceeded by 450 W.
+    Even in the best order, the load reaches 2950 W
+    when Mixer starts again later in the day.
+
+    Unplug any ONE of these, and check again for the order:
+
+      Appliance            Running  Starting
+      Fridge (compressor)    400 W    1200 W
+    """)
+}
+
+test "a truck of 21 appliances keeps room for its marked ones to restart" with scenarios {
+  file = """
+    Generator: continuous 2500, surge 2700
+    Blender: running 200, starting 900, no compressor, restarted by hand
+    Mixer: running 200, starting 900, no compressor, restarted by hand
+    """
+  expect_output("{file}\n" + numbered("Lamp", 19, 100), 1, """
+    NOT SAFE in any order.
+
+    The surge limit of 2700 W is exceeded by 300 W.
+    Even in the best order, the load reaches 3000 W
+    when Blender starts again later in the day.
+
+    Unplugging just one appliance isn't enough. Here is one choice that works.
+    Unplug ALL of these, and check again for the order:
+
+      Appliance  Running  Starting
+      Lamp 17      100 W     100 W
+      Lamp 18      100 W     100 W
+      Lamp 19      100 W     100 W
+    """)
+}
+
 test "the verdict and the overloads agree with trying every order" (small: model.SmallTruck)
     with scenarios {
   truck = small.truck()
@@ -370,6 +465,9 @@ test "the whole output is right under every small generator" with scenarios {
     [compressor("a", 1, 3), plain("b", 2, 2), plain("c", 1, 4), compressor("d", 0, 1)],
     [compressor("a", 1, 1), plain("b", 1, 6), plain("c", 1, 6), plain("d", 0, 5)],
     [plain("a", 1, 1), compressor("b", 1, 2), plain("c", 1, 7), plain("d", 1, 3)],
+    [marked("a", 1, 3), marked("b", 1, 4), compressor("c", 1, 2), plain("d", 1, 1)],
+    [marked("a", 0, 3), plain("b", 1, 5), marked("c", 1, 4), compressor("d", 1, 3)],
+    [plain("a", 1, 4), marked("b", 1, 2), marked("c", 1, 1), plain("d", 1, 3)],
   )
   with_file("", () => {
     for continuous in 0..=4 {

@@ -46,8 +46,22 @@ pub fn step_peak(order: [Appliance], at: Int) -> Int {
   highest_draw(order[..at]) + order[at].starting
 }
 
+// The highest draw if `on[at]` is started again by hand, with all the others on.
+pub fn restart_peak(on: [Appliance], at: Int) -> Int {
+  highest_draw(on[..at] + on[at + 1..]) + on[at].starting
+}
+
+pub fn rest_of_day_peak(on: [Appliance]) -> Int {
+  var highest = highest_draw(on)
+  for at, each in on {
+    if each.is_marked { highest = max(highest, restart_peak(on, at)) }
+  }
+
+  highest
+}
+
 pub fn peak(order: [Appliance]) -> Int {
-  var highest = highest_draw(order)
+  var highest = rest_of_day_peak(order)
   for at in 0..order.size { highest = max(highest, step_peak(order, at)) }
 
   highest

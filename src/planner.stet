@@ -1,6 +1,7 @@
 // Chooses the order for switching appliances on, and works out the spare capacity at each step.
 import ./safety {
-  is_impossible, is_safe, restart_load, running_load, runs_within, starting_load, surges_within,
+  day_within, is_impossible, is_safe, restart_load, running_load, runs_within, starting_load,
+  surges_within,
 }
 import ./truck { Appliance, Generator, Load, Watts }
 
@@ -14,8 +15,8 @@ pub fn Spare.is_enough(self) -> Bool { @continuous >= 0 and @surge >= 0 }
 pub data Plan {
   order: List<Appliance>,
   steps: List<Spare>,  // one for each appliance in `order`
-  rest_of_day: Spare,
-  least: Spare,  // the least under each limit, at any time
+  rest_of_day: Spare,  // allows for the worst marked restart
+  least: Spare,        // the least under each limit, at any time
 }
 
 // The most that an appliance can draw once it's on. A compressor may restart at any moment, so its
@@ -27,8 +28,14 @@ pub fn reserved(appliance: Appliance) -> Watts {
 // The watts that an appliance needs to start, and then gives back for good.
 pub fn released(appliance: Appliance) -> Watts { appliance.starting - reserved(appliance) }
 
+// The watts that a marked appliance adds to the load whenever it's started again.
+pub fn added_by_hand(appliance: Appliance) -> Watts {
+  if appliance.is_marked { released(appliance) } else { 0 }
+}
+
 // A step's peak is all that's reserved so far, this appliance included, plus what it releases. The
-// reserved total only grows, so the appliances that release the most go first.
+// reserved total only grows, so the appliances that release the most go first. No order changes
+// the peak of a marked restart, since everything is on by then.
 fn best_order(appliances: [Appliance]) -> List<Appliance> {
   claim is_permutation(result, appliances)
   claim releases_most_first(result)
@@ -37,13 +44,13 @@ fn best_order(appliances: [Appliance]) -> List<Appliance> {
 }
 
 // Works out the spare capacity for any order, safe or not.
-fn measure(take order: List<Appliance>, generator: Generator) -> Plan {
+pub fn measure(take order: List<Appliance>, generator: Generator) -> Plan {
   claim result.order == old order
   claim has_true_figures(result, generator)
 
   var steps = List<Spare>()
   var settled = Spare { continuous: generator.continuous, surge: generator.surge }
-  var least_surge = settled.surge
+  var least_surge = settled.surge, most_by_hand = 0
   for at, appliance in order {
     // Between steps, the surge spare already allows for every compressor that's on.
     invariant settled.surge == generator.surge - restart_load(order[..at])
@@ -55,11 +62,13 @@ fn measure(take order: List<Appliance>, generator: Generator) -> Plan {
 
     steps.push(step)
     least_surge = min(least_surge, step.surge)
+    most_by_hand = max(most_by_hand, added_by_hand(appliance))
     settled = Spare { continuous: step.continuous, surge: settled.surge - reserved(appliance) }
   }
 
-  least = Spare { continuous: settled.continuous, surge: least_surge }
-  Plan { order, steps, rest_of_day: settled, least }
+  rest_of_day = Spare { ..settled, surge: settled.surge - most_by_hand }
+  least = Spare { ..settled, surge: min(least_surge, rest_of_day.surge) }
+  Plan { order, steps, rest_of_day, least }
 }
 
 pub spec fn is_true_step(
@@ -80,13 +89,21 @@ pub spec fn has_true_figures(plan: Plan, generator: Generator) -> Bool {
       is_true_step(plan.steps[step], plan.order, step, generator)
     })
     and plan.rest_of_day.continuous == generator.continuous - running_load(plan.order)
-    and plan.rest_of_day.surge == generator.surge - restart_load(plan.order)
+    and day_within(plan.order, generator.surge - plan.rest_of_day.surge)
+    and not day_within(plan.order, generator.surge - plan.rest_of_day.surge - 1)
     and plan.least.continuous == plan.rest_of_day.continuous
     and surges_within(plan.order, generator.surge - plan.least.surge)
     and not surges_within(plan.order, generator.surge - plan.least.surge - 1)
 }
 
 pub fn Plan.is_safe(self) -> Bool { @least.is_enough() }
+
+// The step of the marked appliance whose restart peaks the highest, or the first of those that tie.
+pub fn Plan.worst_marked(self) -> Int? {
+  proved require releases_most_first(@order)
+
+  @order.find_where(each => each.is_marked)
+}
 
 // Returns the best plan that there is, which may still overload the generator.
 pub fn best_plan(appliances: [Appliance], generator: Generator) -> Plan {

@@ -1,5 +1,5 @@
 import ./model
-import ./samples { compressor, generator, plain }
+import ./samples { compressor, generator, marked, plain }
 
 fn Plan.names(self) -> Text { @order.map(each => each.name).join(" ") }
 
@@ -42,6 +42,18 @@ test "totals too large for an Int are exact" {
   most = Int.max_value()
   plan = best_plan(List.filled(3, compressor("a", most, most)), generator(most, most))
   expect plan.least == Spare { continuous: i128(most) * -2, surge: i128(most) * -2 }
+}
+
+test "a marked restart counts against the surge limit only, and may reach it" {
+  aboard = [marked("blender", 100, 500), compressor("fridge", 200, 900)]
+  expect best_plan(aboard, generator(300, 1400)).least == Spare { continuous: 0, surge: 0 }
+  expect best_plan(aboard, generator(300, 1399)).least == Spare { continuous: 0, surge: -1 }
+}
+
+test "a marked restart too large for an Int is exact" {
+  most = Int.max_value()
+  plan = best_plan([marked("a", 0, most), compressor("b", 0, most)], generator(0, 0))
+  expect plan.rest_of_day.surge == i128(most) * -2
 }
 
 test "agrees with trying every order" (small: model.SmallTruck) {

@@ -1,7 +1,7 @@
 // Words a plan for the truck's owner.
 import unicode
 import ./planner {
-  Plan, Spare, has_true_figures, least_is_at_a_step, loads_fit, releases_most_first,
+  Plan, Spare, has_true_figures, least_is_at_a_start, loads_fit, releases_most_first,
 }
 import ./truck { Appliance, Generator, Load }
 import ./unplug
@@ -29,9 +29,14 @@ pub fn safe_order(plan: Plan) -> Text {
 
   rows.push(spare_row("", "Rest of the day", plan.rest_of_day))
 
-  "SAFE in this order. Let each appliance settle before you switch on the next.\n\n"
-    + unicode.format_table(rows, [:right, :left, :right, :right])
-    + "\nSurge spare is what's left if all the compressors that are on restart at once.\n"
+  var text = "SAFE in this order. Let each appliance settle before you switch on the next.\n\n"
+  text += unicode.format_table(rows, [:right, :left, :right, :right])
+  text += "\nSurge spare is what's left if all the compressors that are on restart at once.\n"
+  if plan.order.any(each => each.is_marked) {
+    text += "The rest of the day also allows for one restart by hand at a time.\n"
+  }
+
+  text
 }
 
 // This leaves out the order, so that nobody follows one that isn't safe.
@@ -41,7 +46,7 @@ pub fn refusal(plan: Plan, listed: [Appliance], generator: Generator) -> Text {
   proved require is_permutation(plan.order, listed)
 
   proof loads_fit(plan, generator)
-  proof least_is_at_a_step(plan, generator)
+  proof least_is_at_a_start(plan, generator)
 
   var text = "NOT SAFE in any order.\n"
   if plan.least.continuous < 0 {
@@ -64,8 +69,13 @@ fn exceeded(limit_name: Str, limit: Load, spare: Load) -> Text {
 }
 
 fn worst_moment(plan: Plan) -> Text {
-  at = plan.steps.find_where(step => step.surge == plan.least.surge)
-    else panic("the last step peaks at least as high as the rest of the day")
+  proved require releases_most_first(plan.order)
+
+  at = plan.steps.find_where(step => step.surge == plan.least.surge) else {
+    marked = plan.worst_marked() else panic("only a marked restart can peak above every step")
+    return "{plan.order[marked].name} starts again later in the day"
+  }
+
   name = plan.order[at].name
 
   if plan.order[..at].any(each => each.has_compressor) {

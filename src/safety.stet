@@ -15,10 +15,22 @@ pub spec fn starting_load(order: [Appliance], step: Int) -> Int {
   if 0 <= step < order.size { restart_load(order[..step]) + order[step].starting } else { 0 }
 }
 
+// The load if `appliance`, which is on and has no compressor, is started again by hand just as all
+// the compressors restart.
+pub spec fn hand_restart_load(on: [Appliance], appliance: Appliance) -> Int {
+  restart_load(on) - appliance.running + appliance.starting
+}
+
+// Whether no moment of the rest of the day draws more than `limit`.
+pub spec fn day_within(on: [Appliance], limit: Int) -> Bool {
+  restart_load(on) <= limit and every each in on {
+    if each.is_marked { hand_restart_load(on, each) <= limit }
+  }
+}
+
 // Whether no moment of any step, or of the rest of the day, draws more than `limit`.
 pub spec fn surges_within(order: [Appliance], limit: Int) -> Bool {
-  restart_load(order) <= limit
-    and every step in 0..order.size { starting_load(order, step) <= limit }
+  day_within(order, limit) and every step in 0..order.size { starting_load(order, step) <= limit }
 }
 
 // Whether the settled load is at most `limit` after every step, and for the rest of the day.

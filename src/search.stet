@@ -1,5 +1,5 @@
 // Finds the best list to unplug from a small truck, by trying every list.
-import ./planner { released, releases_most_first, reserved, sorted_order_decides }
+import ./planner { added_by_hand, released, releases_most_first, reserved, sorted_order_decides }
 import ./preference { compressors_in, is_lighter, is_lightest, keeps_earlier, wins_ties }
 import ./safety { is_safe, restart_load, running_load, starting_load }
 import ./truck { Appliance, Generator, Load }
@@ -97,6 +97,7 @@ fn rest_fits(order: [Candidate], choice: Int, generator: Generator) -> Bool {
   claim result == is_safe(kept_by(order, choice), generator)
 
   var continuous_spare: Load = generator.continuous, surge_spare: Load = generator.surge
+  var most_by_hand = 0
   for at, each in order {
     invariant continuous_spare == generator.continuous - running_load(kept_by(order[..at], choice))
     invariant surge_spare == generator.surge - restart_load(kept_by(order[..at], choice))
@@ -111,6 +112,8 @@ fn rest_fits(order: [Candidate], choice: Int, generator: Generator) -> Bool {
     if appliance.running > continuous_spare or appliance.starting > surge_spare { return false }
     continuous_spare -= appliance.running
     surge_spare -= reserved(appliance)
+    most_by_hand = max(most_by_hand, added_by_hand(appliance))
+    if most_by_hand > surge_spare { return false }
   }
 
   true

@@ -1,6 +1,7 @@
 // Works out what the owner can unplug to make an overloaded truck safe.
 import ./planner {
-  Plan, has_true_figures, releases_most_first, reserved, sorted_order_decides, still_sorted,
+  Plan, added_by_hand, has_true_figures, measure, releases_most_first, reserved,
+  sorted_order_decides, still_sorted,
 }
 import ./preference { is_lighter, is_lightest, wins_ties }
 import ./safety { is_impossible, is_safe, restart_load, running_load, starting_load, surges_within }
@@ -78,11 +79,12 @@ pub fn advise(plan: Plan, listed: [Appliance], generator: Generator) -> Advice {
 // Says, for each appliance in the plan's order, whether the rest are safe without it. Leaving one
 // out does nothing for the steps before it, and gives what it reserved to all that comes after.
 fn is_enough_alone(plan: Plan, generator: Generator) -> List<Bool> {
-  proved require has_true_figures(plan, generator)
+  proved require has_true_figures(plan, generator), releases_most_first(plan.order)
   claim result.size == plan.order.size
   claim every at in 0..result.size { result[at] == is_safe(plan.order.without(at), generator) }
 
   first_overload = plan.steps.find_where(step => step.surge < 0) else plan.steps.size
+  worst_marked = plan.worst_marked()
   var is_enough = List.filled(plan.order.size, false)
   var least_after = plan.rest_of_day.surge
   for at, appliance in reverse plan.order {
@@ -96,9 +98,15 @@ fn is_enough_alone(plan: Plan, generator: Generator) -> List<Bool> {
       or any later in at..plan.steps.size { least_after == plan.steps[later].surge }
 
     proof safe_without(plan.order, generator, at)
-    is_enough[at] = at <= first_overload
-      and least_after + reserved(appliance) >= 0
-      and plan.rest_of_day.continuous + appliance.running >= 0
+    is_enough[at] = if at == worst_marked {
+      // The rest of the day then depends on the next worst, which the plan has no figure for.
+      measure(plan.order[..at] + plan.order[at + 1..], generator).is_safe()
+    } else {
+      at <= first_overload
+        and least_after + reserved(appliance) >= 0
+        and plan.rest_of_day.continuous + appliance.running >= 0
+    }
+
     least_after = min(least_after, plan.steps[at].surge)
   }
 
@@ -121,6 +129,7 @@ fn keep_what_fits(order: [Appliance], generator: Generator) -> Split {
 
   var kept = List<Appliance>(), unplugged = List<Appliance>()
   var continuous_spare: Load = generator.continuous, surge_spare: Load = generator.surge
+  var most_by_hand = 0
   for at, appliance in order {
     invariant is_permutation(kept + unplugged, order[..at])
     invariant continuous_spare == generator.continuous - running_load(kept)
@@ -135,7 +144,9 @@ fn keep_what_fits(order: [Appliance], generator: Generator) -> Split {
 
     proof still_sorted(order, at, kept)
 
-    if appliance.running <= continuous_spare and appliance.starting <= surge_spare {
+    // It has to start, and then leave room for the marked ones that are kept to restart.
+    surge_needed = max(Load(appliance.starting), Load(reserved(appliance)) + most_by_hand)
+    if appliance.running <= continuous_spare and surge_needed <= surge_spare {
       prove every each in unplugged { is_impossible(kept + [appliance] + [each], generator) } by {
         more_never_helps(kept + [each], appliance, kept + [appliance] + [each], generator)
       }
@@ -143,6 +154,7 @@ fn keep_what_fits(order: [Appliance], generator: Generator) -> Split {
       kept.push(appliance)
       continuous_spare -= appliance.running
       surge_spare -= reserved(appliance)
+      most_by_hand = max(most_by_hand, added_by_hand(appliance))
     } else {
       prove starting_load(kept + [appliance], kept.size) == restart_load(kept) + appliance.starting
       proof sorted_order_decides(kept + [appliance], kept + [appliance], generator)

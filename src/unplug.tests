@@ -1,11 +1,24 @@
 import ./model
 import ./planner { best_plan }
-import ./samples { compressor, generator, plain }
+import ./samples { compressor, generator, marked, plain }
 
 test "unplugging something that goes on after the overload doesn't help" {
   limits = generator(1000, 1000)
   aboard = [plain("mixer", 300, 1000), plain("fan", 200, 800), compressor("fridge", 100, 200)]
   expect is_enough_alone(best_plan(aboard, limits), limits) == [true, true, false]
+}
+
+test "unplugging the worst marked appliance is enough only if the next worst can restart" {
+  (surge, is_enough) = each((1500, true), (1499, false))
+  limits = generator(1000, surge)
+  aboard = [marked("mixer", 100, 900), marked("blender", 100, 600), compressor("fridge", 100, 900)]
+  expect is_enough_alone(best_plan(aboard, limits), limits) == [is_enough, false, true]
+}
+
+test "a marked appliance that isn't kept needs no room to restart" {
+  aboard = [marked("mixer", 1, 11), marked("blender", 1, 5), plain("a", 6, 6), plain("b", 5, 5)]
+  split = keep_what_fits(aboard, generator(10, 10))
+  expect split.unplugged.map(each => each.name).join(" ") == "mixer a"
 }
 
 test "one appliance is enough just when some order works without it" (small: model.SmallTruck) {

@@ -64,12 +64,13 @@ pub proof fn sorted_order_decides(
   }
 }
 
-// The last step peaks at least as high as the rest of the day, so an overload is at its worst at
-// one of the steps.
-pub proof fn least_is_at_a_step(plan: Plan, generator: Generator) {
+// With nothing marked, the last step peaks at least as high as the rest of the day. So an overload
+// is at its worst at one of the steps, or at a marked restart.
+pub proof fn least_is_at_a_start(plan: Plan, generator: Generator) {
   require has_true_figures(plan, generator)
   claim if plan.least.surge < 0 {
-    any step in plan.steps { step.surge == plan.least.surge }
+    (any step in plan.steps { step.surge == plan.least.surge })
+      or any each in plan.order { each.is_marked }
   }
 
   prove if plan.order.size > 0 {
