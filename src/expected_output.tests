@@ -36,7 +36,27 @@ fn safe_order(order: [Appliance], generator: Generator) -> Text {
     text += "The rest of the day also allows for one restart by hand at a time.\n"
   }
 
-  text
+  text + warning(order, generator.surge)
+}
+
+fn warning(order: [Appliance], surge: Int) -> Text {
+  var rows = ""
+  for at, appliance in order {
+    over_by = restart_peak(order, at) - surge
+    if appliance.is_marked or over_by <= 0 { continue }
+
+    var off = 1
+    while restart_peak(order[..order.size - off], at) > surge { off += 1 }
+
+    steps = if off == 1 { "step" } else { "steps {order.size - off + 1} to" }
+    rows += "{label(appliance)} {over_by} W {steps} {order.size}\n"
+  }
+
+  if rows.is_empty() { return "" }
+
+  "\nStarting one of these again later could overload the generator.\n"
+    + "Switch off the steps shown, start it, then switch them back on in order:\n\n"
+    + "Appliance Over by Switch off first\n{rows}"
 }
 
 fn overloads(order: [Appliance], generator: Generator) -> Text {

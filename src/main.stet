@@ -46,9 +46,10 @@ fn main() -> u8 {
   }
 
   // Each verdict is about the whole truck that was read from the file.
-  claim before report.safe_order(shown) {
+  claim before report.safe_order(shown, limits) {
     last truck_file.parse returned file
       and is_permutation(shown.order, file.truck.appliances)
+      and limits == file.truck.generator
       and is_safe(shown.order, file.truck.generator)
       and planner.has_true_figures(shown, file.truck.generator)
   }
@@ -92,7 +93,7 @@ fn main() -> u8 {
   truck = reading.truck
   plan = planner.best_plan(truck.appliances, truck.generator)
   text = if plan.is_safe() {
-    report.safe_order(plan)
+    report.safe_order(plan, truck.generator)
   } else {
     report.refusal(plan, truck.appliances, truck.generator)
   }

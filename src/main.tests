@@ -31,6 +31,13 @@ test "prints a safe order, with the spare capacity at each step" with scenarios 
           Rest of the day                  850 W        550 W
 
     Surge spare is what's left if all the compressors that are on restart at once.
+
+    Starting one of these again later could overload the generator.
+    Switch off the steps shown, start it, then switch them back on in order:
+
+      Appliance    Over by  Switch off first
+      Exhaust fan    650 W  steps 5 to 6
+      Blender        150 W  step 6
     """)
 }
 
@@ -314,6 +321,32 @@ test "the rest of the day allows for the worst marked restart, and just one at a
     """)
 }
 
+test "a marked restart may be exactly at the limit, and only the others get a warning"
+    with scenarios {
+  file = tacos_with_marked_blender().replace("surge 6500", "surge 6650")
+  expect_output(file, 0, """
+    SAFE in this order. Let each appliance settle before you switch on the next.
+
+    Step  Switch on             Continuous spare  Surge spare
+       1  Exhaust fan                     4400 W       4850 W
+       2  Blender                         3700 W       4650 W
+       3  Fridge (compressor)             3300 W       4150 W
+       4  Freezer (compressor)            2800 W       2650 W
+       5  Griddle                         1000 W        850 W
+       6  Lights                           850 W        700 W
+          Rest of the day                  850 W          0 W
+
+    Surge spare is what's left if all the compressors that are on restart at once.
+    The rest of the day also allows for one restart by hand at a time.
+
+    Starting one of these again later could overload the generator.
+    Switch off the steps shown, start it, then switch them back on in order:
+
+      Appliance    Over by  Switch off first
+      Exhaust fan    500 W  steps 5 to 6
+    """)
+}
+
 test "refuses a marked appliance whose restart could overload the generator" with scenarios {
   file = tacos_with_marked_blender()
   expect_output(file, 1, """
@@ -411,14 +444,36 @@ fn run_on(truck: Truck) -> CommandResult {
   run_command("truck.txt")
 }
 
-// Compares the whole output with the model's, and then does what any refusal says.
+// Compares the whole output with the model's, and then does what any warning or refusal says.
 fn expect_right_answer(truck: Truck) {
   run = run_on(truck)
   is_possible = model.some_order_works(truck.appliances, truck.generator)
   expect expected_output.without_padding(run.stdout) == expected_output.for_truck(truck)
   expect run.exit_code == if is_possible { 0 } else { 1 }
   expect run.stderr == ""
-  if not is_possible { expect_advice_works(truck, run.stdout) }
+  if is_possible {
+    expect_restarts_work(truck, run.stdout)
+  } else {
+    expect_advice_works(truck, run.stdout)
+  }
+}
+
+// Starts each appliance again, marked or not, after switching off any steps that are shown for it.
+fn expect_restarts_work(truck: Truck, answer: Str) {
+  order = model.described_order(truck.appliances)
+  rows = answer.cut_text("Switch off first\n").1 else ""
+  for at, appliance in order {
+    var left_on = order.size
+    for row in rows.lines() {
+      if row.words().list() is [name, _, "W", _, first_off, ..] and name == appliance.name {
+        left_on = (first_off.to_int() else panic("a step is a number")) - 1
+      }
+    }
+
+    expect at < left_on
+    expect model.restart_peak(order[..left_on], at) <= truck.generator.surge
+    for step in left_on..order.size { expect model.step_peak(order, step) <= truck.generator.surge }
+  }
 }
 
 fn expect_advice_works(truck: Truck, refusal: Str) {

@@ -3,6 +3,7 @@ import unicode
 import ./planner {
   Plan, Spare, has_true_figures, least_is_at_a_start, loads_fit, releases_most_first,
 }
+import ./restarts
 import ./truck { Appliance, Generator, Load }
 import ./unplug
 
@@ -17,7 +18,7 @@ fn spare_row(number: Str, title: Str, spare: Spare) -> List<Text> {
   [number, title, watts(spare.continuous), watts(spare.surge)]
 }
 
-pub fn safe_order(plan: Plan) -> Text {
+pub fn safe_order(plan: Plan, generator: Generator) -> Text {
   require plan.is_safe()
 
   if plan.order.is_empty() { return "There are no appliances to switch on.\n" }
@@ -36,7 +37,25 @@ pub fn safe_order(plan: Plan) -> Text {
     text += "The rest of the day also allows for one restart by hand at a time.\n"
   }
 
-  text
+  text + restart_warning(plan.order, generator)
+}
+
+fn restart_warning(order: [Appliance], generator: Generator) -> Text {
+  warnings = restarts.warnings(order, generator)
+  if warnings.is_empty() { return "" }
+
+  var rows: List<List<Text>> = [["", "Appliance", "Over by", "Switch off first"]]
+  for each in warnings {
+    rows.push(["", order[each.at].name, watts(each.over_by), steps(each.first_off + 1, order.size)])
+  }
+
+  "\nStarting one of these again later could overload the generator.\n"
+    + "Switch off the steps shown, start it, then switch them back on in order:\n\n"
+    + unicode.format_table(rows, [:left, :left, :right, :left])
+}
+
+fn steps(first: Int, last: Int) -> Text {
+  if first == last { "step {last}" } else { "steps {first} to {last}" }
 }
 
 // This leaves out the order, so that nobody follows one that isn't safe.
