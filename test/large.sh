@@ -4,12 +4,13 @@
 set -eu
 
 # Writes a truck that needs exactly 300,000 W continuous and 400,000 W of surge, with the given
-# limits. The compressors are listed first, and there the motors' starts would overload it.
+# limits. The compressors are listed first, and there the motors' starts would overload it. A third
+# argument ends each motor's line.
 write_truck() {
-  awk -v continuous="$1" -v surge="$2" 'BEGIN {
+  awk -v continuous="$1" -v surge="$2" -v mark="${3-}" 'BEGIN {
     print "Generator: continuous " continuous ", surge " surge
     for (i = 1; i <= 100000; i++) print "Fridge " i ": running 2, starting 3, compressor"
-    for (i = 1; i <= 100000; i++) print "Motor " i ": running 1, starting " i ", no compressor"
+    for (i = 1; i <= 100000; i++) print "Motor " i ": running 1, starting " i ", no compressor" mark
   }' > truck.txt
 }
 
@@ -29,6 +30,12 @@ expect_exit 0
 expect_lines 200000 '^ *[0-9]+  (Fridge|Motor) '
 expect_lines 1 'Rest of the day +0 W +0 W$'
 
+# Motor 1 has no surge, so it's the last step. Switching it off frees 1 W, and each fridge frees 3 W.
+expect_lines 99999 '^  Motor .* W  step'
+expect_lines 1 '^  Motor 2 +1 W  step 200000$'
+expect_lines 3 '^  Motor [345] .* W  steps 199999 to 200000$'
+expect_lines 1 '^  Motor 100000 +99999 W  steps 166667 to 200000$'
+
 write_truck 300000 399998
 expect_exit 1
 expect_lines 1 'surge limit of 399998 W is exceeded by 2 W'
@@ -39,6 +46,23 @@ write_truck 200000 400000
 expect_exit 1
 expect_lines 1 'continuous limit of 200000 W is exceeded by 100000 W'
 expect_lines 50000 '^  Fridge '
+
+# Marked, the motors need another 99,999 W of surge.
+write_truck 300000 499999 ', restarted by hand'
+expect_exit 0
+expect_lines 1 'Rest of the day +0 W +0 W$'
+expect_lines 0 'Switch off'
+
+write_truck 300000 499997 ', restarted by hand'
+expect_exit 1
+expect_lines 1 '^when Motor 100000 starts again'
+expect_lines 100000 '^  Fridge '
+expect_lines 1 '^  Motor '
+
+write_truck 300000 400000 ', restarted by hand'
+expect_exit 1
+expect_lines 33333 '^  Fridge '
+expect_lines 0 '^  Motor '
 
 # Half have to go, which leaves the most lists to choose from.
 awk 'BEGIN {
