@@ -1,7 +1,7 @@
 // Chooses the order for switching appliances on, and works out the spare capacity at each step.
 import ./safety {
-  day_within, is_impossible, is_safe, restart_load, running_load, runs_within, starting_load,
-  surges_within,
+  day_within, hand_restart_load, is_impossible, is_safe, restart_load, running_load, runs_within,
+  starting_load, surges_within,
 }
 import ./truck { Appliance, Generator, Load, Watts }
 
@@ -54,6 +54,7 @@ pub fn measure(take order: List<Appliance>, generator: Generator) -> Plan {
   for at, appliance in order {
     // Between steps, the surge spare already allows for every compressor that's on.
     invariant settled.surge == generator.surge - restart_load(order[..at])
+    invariant is_most_by_hand(most_by_hand, order[..at])
 
     step = Spare {
       continuous: settled.continuous - appliance.running,
@@ -101,6 +102,14 @@ pub fn Plan.is_safe(self) -> Bool { @least.is_enough() }
 // The step of the marked appliance whose restart peaks the highest, or the first of those that tie.
 pub fn Plan.worst_marked(self) -> Int? {
   proved require releases_most_first(@order)
+  claim (result is none) == not @order.any(each => each.is_marked)
+  claim if result is some(worst) {
+    0 <= worst < @order.size and @order[worst].is_marked and every at, each in @order {
+      if each.is_marked {
+        worst <= at and hand_restart_load(@order, each) <= hand_restart_load(@order, @order[worst])
+      }
+    }
+  }
 
   @order.find_where(each => each.is_marked)
 }

@@ -83,3 +83,47 @@ pub proof fn safe_order_never_overloads(
     draw(order[..activities.size], activities) <= generator.continuous
   }
 }
+
+// Whether nothing but compressors is starting, apart from `on[by_hand]`.
+pub spec fn starts_only(by_hand: Int, on: [Appliance], activities: [Activity]) -> Bool {
+  activities.size <= on.size and every at in 0..activities.size {
+    activities[at] != :starting or on[at].has_compressor or at == by_hand
+  }
+}
+
+// Nor is it overloaded when a marked appliance is started again, even partway through the order.
+pub proof fn marked_restart_never_overloads(
+  order: [Appliance],
+  generator: Generator,
+  activities: [Activity],
+  by_hand: Int,
+) {
+  require is_safe(order, generator), starts_only(by_hand, order, activities)
+  require 0 <= by_hand < activities.size, order[by_hand].is_marked
+  claim draw(order[..activities.size], activities) <= generator.surge
+
+  hand_restart_is_covered(order[..activities.size], activities, by_hand)
+  prove restart_load(order[..activities.size]) <= restart_load(order)
+}
+
+// Starting `on[by_hand]` again draws no more than `hand_restart_load`, whatever each thermostat
+// does.
+pub proof fn hand_restart_is_covered(on: [Appliance], activities: [Activity], by_hand: Int) {
+  require activities.size == on.size, 0 <= by_hand < on.size, not on[by_hand].has_compressor
+  require starts_only(by_hand, on, activities)
+  claim draw(on, activities) <= hand_restart_load(on, on[by_hand])
+  decreases on.size
+
+  last = on.size - 1
+  if by_hand < last {
+    hand_restart_is_covered(on[..last], activities[..last], by_hand)
+  } else {
+    compressors_are_covered(on[..last], activities[..last])
+  }
+}
+
+pub proof fn compressors_are_covered(on: [Appliance], activities: [Activity]) {
+  require activities.size == on.size
+  require every at in 0..on.size { activities[at] != :starting or on[at].has_compressor }
+  claim draw(on, activities) <= restart_load(on)
+}

@@ -1,7 +1,10 @@
 // Finds the best list to unplug from a small truck, by trying every list.
-import ./planner { added_by_hand, released, releases_most_first, reserved, sorted_order_decides }
+import ./planner {
+  added_by_hand, is_most_by_hand, last_fits, released, releases_most_first, reserved,
+  sorted_order_decides,
+}
 import ./preference { compressors_in, is_lighter, is_lightest, keeps_earlier, wins_ties }
-import ./safety { is_safe, restart_load, running_load, starting_load }
+import ./safety { day_within, is_safe, restart_load, running_load, starting_load }
 import ./truck { Appliance, Generator, Load }
 import ./unplug { Split }
 
@@ -101,11 +104,12 @@ fn rest_fits(order: [Candidate], choice: Int, generator: Generator) -> Bool {
   for at, each in order {
     invariant continuous_spare == generator.continuous - running_load(kept_by(order[..at], choice))
     invariant surge_spare == generator.surge - restart_load(kept_by(order[..at], choice))
+    invariant is_most_by_hand(most_by_hand, kept_by(order[..at], choice))
 
     // The loop stops at the first overload, so what's been kept so far is safe.
     invariant is_safe(kept_by(order[..at], choice), generator)
 
-    proof one_more(order, at, choice, generator)
+    proof one_more(order, at, choice, most_by_hand, generator)
     if unplugs(choice, each.bit) { continue }
 
     appliance = each.appliance

@@ -1,10 +1,13 @@
 // Works out what the owner can unplug to make an overloaded truck safe.
 import ./planner {
-  Plan, added_by_hand, has_true_figures, measure, releases_most_first, reserved,
-  sorted_order_decides, still_sorted,
+  Plan, added_by_hand, has_true_figures, is_most_by_hand, last_fits, measure, releases_most_first,
+  reserved, sorted_order_decides, still_sorted,
 }
 import ./preference { is_lighter, is_lightest, wins_ties }
-import ./safety { is_impossible, is_safe, restart_load, running_load, starting_load, surges_within }
+import ./safety {
+  day_within, hand_restart_load, is_impossible, is_safe, restart_load, running_load, starting_load,
+  surges_within,
+}
 import ./search
 import ./truck { Appliance, Generator, Load }
 
@@ -98,6 +101,7 @@ fn is_enough_alone(plan: Plan, generator: Generator) -> List<Bool> {
       or any later in at..plan.steps.size { least_after == plan.steps[later].surge }
 
     proof safe_without(plan.order, generator, at)
+    proof day_without(plan, generator, at)
     is_enough[at] = if at == worst_marked {
       // The rest of the day then depends on the next worst, which the plan has no figure for.
       measure(plan.order[..at] + plan.order[at + 1..], generator).is_safe()
@@ -134,6 +138,7 @@ fn keep_what_fits(order: [Appliance], generator: Generator) -> Split {
     invariant is_permutation(kept + unplugged, order[..at])
     invariant continuous_spare == generator.continuous - running_load(kept)
     invariant surge_spare == generator.surge - restart_load(kept)
+    invariant is_most_by_hand(most_by_hand, kept)
     invariant none_could_stay(unplugged, kept, generator)
 
     // An appliance is only kept if it fits, so what's kept is safe all along.
@@ -143,6 +148,7 @@ fn keep_what_fits(order: [Appliance], generator: Generator) -> Split {
     invariant releases_most_first(kept)
 
     proof still_sorted(order, at, kept)
+    proof last_fits(kept, appliance, most_by_hand, generator)
 
     // It has to start, and then leave room for the marked ones that are kept to restart.
     surge_needed = max(Load(appliance.starting), Load(reserved(appliance)) + most_by_hand)

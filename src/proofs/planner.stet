@@ -7,6 +7,13 @@ pub spec fn releases_most_first(order: [Appliance]) -> Bool {
   }
 }
 
+// Whether `watts` is the most that restarting one of the marked appliances adds, or 0 if there's
+// none.
+pub spec fn is_most_by_hand(watts: Int, on: [Appliance]) -> Bool {
+  (every each in on { added_by_hand(each) <= watts })
+    and (watts == 0 or any each in on { added_by_hand(each) == watts })
+}
+
 // The watts reserved by those appliances that release at least `amount`. It's the same in any
 // order.
 spec fn reserved_by_group(order: [Appliance], amount: Int) -> Int {
@@ -33,6 +40,8 @@ proof fn sorted_order_is_best(sorted: [Appliance], other: [Appliance], limit: In
   require releases_most_first(sorted), is_permutation(sorted, other), surges_within(other, limit)
   claim surges_within(sorted, limit)
 
+  prove restart_load(sorted) == restart_load(other)
+  prove day_within(sorted, limit)
   prove every step in 0..sorted.size { starting_load(sorted, step) <= limit } by {
     amount = released(sorted[step])
     last_of_group_peaks(other, amount, limit, other.size)
@@ -61,6 +70,8 @@ pub proof fn sorted_order_decides(
     }
   } by {
     sorted_order_is_best(sorted, other, generator.surge)
+    prove running_load(sorted) == running_load(other)
+    prove runs_within(sorted, generator.continuous)
   }
 }
 
@@ -87,11 +98,46 @@ pub proof fn loads_fit(plan: Plan, generator: Generator) {
   prove every step in 0..plan.order.size {
     restart_load(plan.order[..step]) <= step * Int.max_value()
   }
+
+  prove restart_load(plan.order) <= plan.order.size * Int.max_value()
+  prove every at in 0..plan.order.size {
+    if plan.order[at].is_marked {
+      hand_restart_load(plan.order, plan.order[at]) <= plan.order.size * Int.max_value()
+    }
+  } by {
+    order = plan.order
+    reserves_at_most(order[..at])
+    reserves_at_most(order[at + 1..])
+    prove restart_load(order)
+      == restart_load(order[..at]) + order[at].running + restart_load(order[at + 1..])
+  }
 }
+
+proof fn reserves_at_most(on: [Appliance]) { claim restart_load(on) <= on.size * Int.max_value() }
 
 // Appliances that are picked from the sorted order in turn are sorted too.
 pub proof fn still_sorted(order: [Appliance], at: Int, picked: [Appliance]) {
   require releases_most_first(order), releases_most_first(picked), 0 <= at < order.size
   require every each in picked { order[..at].has(each) }
   claim releases_most_first(picked + [order[at]])
+}
+
+// One more appliance fits if it can run, can start, and leaves room for the worst marked restart.
+pub proof fn last_fits(
+  start: [Appliance],
+  last: Appliance,
+  most_by_hand: Int,
+  generator: Generator,
+) {
+  require is_safe(start, generator), is_most_by_hand(most_by_hand, start)
+  claim is_safe(start + [last], generator)
+    == (running_load(start) + last.running <= generator.continuous
+      and restart_load(start) + last.starting <= generator.surge
+      and restart_load(start) + reserved(last) + most_by_hand <= generator.surge)
+
+  prove restart_load(start + [last]) == restart_load(start) + reserved(last)
+  prove starting_load(start + [last], start.size) == restart_load(start) + last.starting
+  prove every step in 0..start.size {
+    starting_load(start + [last], step) == starting_load(start, step)
+  }
 }

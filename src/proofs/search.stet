@@ -169,18 +169,21 @@ spec fn is_cost(figures: (Int, Int, Int), order: [Candidate], choice: Int) -> Bo
 proof fn start_is_safe(start: [Appliance], rest: [Appliance], generator: Generator) {
   require is_safe(start + rest, generator)
   claim is_safe(start, generator)
-}
 
-proof fn last_fits(start: [Appliance], last: Appliance, generator: Generator) {
-  require is_safe(start, generator)
-  claim is_safe(start + [last], generator)
-    == (running_load(start) + last.running <= generator.continuous
-      and restart_load(start) + last.starting <= generator.surge)
+  prove restart_load(start) <= restart_load(start + rest)
+  prove day_within(start, generator.surge)
 }
 
 // One turn of `rest_fits`: what the next appliance adds, and when that's still safe.
-proof fn one_more(order: [Candidate], at: Int, choice: Int, generator: Generator) {
+proof fn one_more(
+  order: [Candidate],
+  at: Int,
+  choice: Int,
+  most_by_hand: Int,
+  generator: Generator,
+) {
   require 0 <= at < order.size, is_safe(kept_by(order[..at], choice), generator)
+  require is_most_by_hand(most_by_hand, kept_by(order[..at], choice))
 
   spec start = kept_by(order[..at], choice)
   spec next = kept_by(order[..at + 1], choice)
@@ -188,9 +191,14 @@ proof fn one_more(order: [Candidate], at: Int, choice: Int, generator: Generator
   claim if is_safe(kept_by(order, choice), generator) { is_safe(next, generator) }
   claim is_safe(start + [order[at].appliance], generator)
     == (running_load(start) + order[at].appliance.running <= generator.continuous
-      and restart_load(start) + order[at].appliance.starting <= generator.surge)
+      and restart_load(start) + order[at].appliance.starting <= generator.surge
+      and restart_load(start) + reserved(order[at].appliance) + most_by_hand <= generator.surge)
+  claim is_most_by_hand(
+    max(most_by_hand, added_by_hand(order[at].appliance)),
+    start + [order[at].appliance],
+  )
 
-  last_fits(start, order[at].appliance, generator)
+  last_fits(start, order[at].appliance, most_by_hand, generator)
   prove order == order[..at + 1] + order[at + 1..]
   if is_safe(kept_by(order, choice), generator) {
     start_is_safe(next, kept_by(order[at + 1..], choice), generator)

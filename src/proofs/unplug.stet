@@ -6,7 +6,7 @@ proof fn safe_without(order: [Appliance], generator: Generator, at: Int) {
   require 0 <= at < order.size
   claim is_safe(order.without(at), generator)
     == (running_load(order) - order[at].running <= generator.continuous
-      and restart_load(order) - reserved(order[at]) <= generator.surge
+      and day_within(order.without(at), generator.surge)
       and (every step in 0..at { starting_load(order, step) <= generator.surge })
       and every step in at + 1..order.size {
         starting_load(order, step) - reserved(order[at]) <= generator.surge
@@ -16,6 +16,27 @@ proof fn safe_without(order: [Appliance], generator: Generator, at: Int) {
 
   prove every step in at + 1..order.size {
     starting_load(order, step) - reserved(order[at]) == starting_load(rest, step - 1)
+  }
+}
+
+// The worst marked restart sets the peak for the rest of the day. So leaving out any other
+// appliance lowers that peak by just what it reserved.
+proof fn day_without(plan: Plan, generator: Generator, at: Int) {
+  require has_true_figures(plan, generator), releases_most_first(plan.order)
+  require 0 <= at < plan.order.size
+  claim if plan.order.find_where(each => each.is_marked) != at {
+    day_within(plan.order.without(at), generator.surge)
+      == (plan.rest_of_day.surge + reserved(plan.order[at]) >= 0)
+  }
+
+  order = plan.order
+  rest = order.without(at)
+  prove restart_load(rest) == restart_load(order) - reserved(order[at])
+  prove every each in rest { order.has(each) }
+  if order.find_where(each => each.is_marked) is some(worst) and worst != at {
+    prove rest[if worst < at { worst } else { worst - 1 }] == order[worst]
+    prove every each in order { added_by_hand(each) <= added_by_hand(order[worst]) }
+    prove hand_restart_load(order, order[worst]) == generator.surge - plan.rest_of_day.surge
   }
 }
 
@@ -55,7 +76,16 @@ proof fn order_with_more_fails(
 
   at = order.find(added) else 0
   prove is_permutation(order.without(at), fewer)
+  if is_safe(order, generator) { fewer_is_safe(order, generator, at) }
+}
+
+proof fn fewer_is_safe(order: [Appliance], generator: Generator, at: Int) {
+  require is_safe(order, generator), 0 <= at < order.size
+  claim is_safe(order.without(at), generator)
+
   safe_without(order, generator, at)
+  prove restart_load(order.without(at)) <= restart_load(order)
+  prove day_within(order.without(at), generator.surge)
 }
 
 // If one of the list could have stayed, the list without it would be lighter.
