@@ -4,6 +4,7 @@ import ./planner {
   Plan, Spare, has_true_figures, least_is_at_a_start, loads_fit, releases_most_first,
 }
 import ./restarts
+import ./safety { is_safe }
 import ./truck { Appliance, Generator, Load }
 import ./unplug
 
@@ -20,6 +21,7 @@ fn spare_row(number: Str, title: Str, spare: Spare) -> List<Text> {
 
 pub fn safe_order(plan: Plan, generator: Generator) -> Text {
   require plan.is_safe()
+  proved require is_safe(plan.order, generator)
 
   if plan.order.is_empty() { return "There are no appliances to switch on.\n" }
 
@@ -41,6 +43,8 @@ pub fn safe_order(plan: Plan, generator: Generator) -> Text {
 }
 
 fn restart_warning(order: [Appliance], generator: Generator) -> Text {
+  proved require is_safe(order, generator)
+
   warnings = restarts.warnings(order, generator)
   if warnings.is_empty() { return "" }
 
