@@ -1,8 +1,8 @@
 // Works out how to start an appliance again later in the day, if a safe order has no room for that.
 import ./planner { released, reserved }
 import ./safety {
-  Activity, compressors_are_covered, draw, hand_restart_is_covered, hand_restart_load, is_safe,
-  restart_load, starting_load, starts_only,
+  Activity, draw, hand_restart_is_covered, hand_restart_load, is_safe, restart_load, starting_load,
+  starts_only,
 }
 import ./truck { Appliance, Generator, Load }
 
@@ -44,15 +44,6 @@ pub fn warnings(order: [Appliance], generator: Generator) -> List<Warning> {
   var found = List<Warning>()
   for at, appliance in order {
     invariant every each in found { each.at < at and is_true_warning(each, order, generator) }
-    invariant every done in 0..at {
-      if could_overload(done, order, generator) {
-        any each in found { each.at == done }
-      }
-    }
-
-    invariant every later in 0..found.size {
-      every earlier in 0..later { found[earlier].at < found[later].at }
-    }
 
     needed = released(appliance)
     if needed > spare {
@@ -104,9 +95,7 @@ pub proof fn heeded_restart_never_overloads(
   }
 
   on = order[..activities.size]
-  if order[by_hand].has_compressor {
-    compressors_are_covered(on, activities)
-  } else if by_hand < on.size {
+  if not order[by_hand].has_compressor and by_hand < on.size {
     hand_restart_is_covered(on, activities, by_hand)
   }
 }

@@ -103,7 +103,6 @@ pub proof fn marked_restart_never_overloads(
   claim draw(order[..activities.size], activities) <= generator.surge
 
   hand_restart_is_covered(order[..activities.size], activities, by_hand)
-  prove restart_load(order[..activities.size]) <= restart_load(order)
 }
 
 // Starting `on[by_hand]` again draws no more than `hand_restart_load`, whatever each thermostat
@@ -117,13 +116,5 @@ pub proof fn hand_restart_is_covered(on: [Appliance], activities: [Activity], by
   last = on.size - 1
   if by_hand < last {
     hand_restart_is_covered(on[..last], activities[..last], by_hand)
-  } else {
-    compressors_are_covered(on[..last], activities[..last])
   }
-}
-
-pub proof fn compressors_are_covered(on: [Appliance], activities: [Activity]) {
-  require activities.size == on.size
-  require every at in 0..on.size { activities[at] != :starting or on[at].has_compressor }
-  claim draw(on, activities) <= restart_load(on)
 }

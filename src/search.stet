@@ -4,7 +4,7 @@ import ./planner {
   sorted_order_decides,
 }
 import ./preference { compressors_in, is_lighter, is_lightest, keeps_earlier, wins_ties }
-import ./safety { day_within, is_safe, restart_load, running_load, starting_load }
+import ./safety { is_safe, restart_load, running_load }
 import ./truck { Appliance, Generator, Load }
 import ./unplug { Split }
 
@@ -104,6 +104,8 @@ fn rest_fits(order: [Candidate], choice: Int, generator: Generator) -> Bool {
   for at, each in order {
     invariant continuous_spare == generator.continuous - running_load(kept_by(order[..at], choice))
     invariant surge_spare == generator.surge - restart_load(kept_by(order[..at], choice))
+
+    // Only the marked appliances that the choice keeps need room to restart.
     invariant is_most_by_hand(most_by_hand, kept_by(order[..at], choice))
 
     // The loop stops at the first overload, so what's been kept so far is safe.

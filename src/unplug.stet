@@ -138,8 +138,10 @@ fn keep_what_fits(order: [Appliance], generator: Generator) -> Split {
     invariant is_permutation(kept + unplugged, order[..at])
     invariant continuous_spare == generator.continuous - running_load(kept)
     invariant surge_spare == generator.surge - restart_load(kept)
-    invariant is_most_by_hand(most_by_hand, kept)
     invariant none_could_stay(unplugged, kept, generator)
+
+    // A marked appliance that's unplugged needs no room to restart.
+    invariant is_most_by_hand(most_by_hand, kept)
 
     // An appliance is only kept if it fits, so what's kept is safe all along.
     invariant is_safe(kept, generator)
@@ -162,7 +164,6 @@ fn keep_what_fits(order: [Appliance], generator: Generator) -> Split {
       surge_spare -= reserved(appliance)
       most_by_hand = max(most_by_hand, added_by_hand(appliance))
     } else {
-      prove starting_load(kept + [appliance], kept.size) == restart_load(kept) + appliance.starting
       proof sorted_order_decides(kept + [appliance], kept + [appliance], generator)
       unplugged.push(appliance)
     }

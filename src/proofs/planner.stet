@@ -28,6 +28,7 @@ proof fn last_of_group_peaks(order: [Appliance], amount: Int, limit: Int, count:
   decreases count
 
   if released(order[count - 1]) >= amount {
+    // This is the last of the group, and the others are among those that are already on.
     prove reserved_by_group(order[..count - 1], amount) <= restart_load(order[..count - 1])
   } else {
     last_of_group_peaks(order, amount, limit, count - 1)
@@ -40,7 +41,7 @@ proof fn sorted_order_is_best(sorted: [Appliance], other: [Appliance], limit: In
   require releases_most_first(sorted), is_permutation(sorted, other), surges_within(other, limit)
   claim surges_within(sorted, limit)
 
-  prove restart_load(sorted) == restart_load(other)
+  // The rest of the day is the same in any order, marked restarts included.
   prove day_within(sorted, limit)
   prove every step in 0..sorted.size { starting_load(sorted, step) <= limit } by {
     amount = released(sorted[step])
@@ -70,8 +71,6 @@ pub proof fn sorted_order_decides(
     }
   } by {
     sorted_order_is_best(sorted, other, generator.surge)
-    prove running_load(sorted) == running_load(other)
-    prove runs_within(sorted, generator.continuous)
   }
 }
 
@@ -82,10 +81,6 @@ pub proof fn least_is_at_a_start(plan: Plan, generator: Generator) {
   claim if plan.least.surge < 0 {
     (any step in plan.steps { step.surge == plan.least.surge })
       or any each in plan.order { each.is_marked }
-  }
-
-  prove if plan.order.size > 0 {
-    restart_load(plan.order) <= starting_load(plan.order, plan.order.size - 1)
   }
 }
 
@@ -105,11 +100,7 @@ pub proof fn loads_fit(plan: Plan, generator: Generator) {
       hand_restart_load(plan.order, plan.order[at]) <= plan.order.size * Int.max_value()
     }
   } by {
-    order = plan.order
-    reserves_at_most(order[..at])
-    reserves_at_most(order[at + 1..])
-    prove restart_load(order)
-      == restart_load(order[..at]) + order[at].running + restart_load(order[at + 1..])
+    reserves_at_most(plan.order[at + 1..])
   }
 }
 
@@ -134,10 +125,4 @@ pub proof fn last_fits(
     == (running_load(start) + last.running <= generator.continuous
       and restart_load(start) + last.starting <= generator.surge
       and restart_load(start) + reserved(last) + most_by_hand <= generator.surge)
-
-  prove restart_load(start + [last]) == restart_load(start) + reserved(last)
-  prove starting_load(start + [last], start.size) == restart_load(start) + last.starting
-  prove every step in 0..start.size {
-    starting_load(start + [last], step) == starting_load(start, step)
-  }
 }

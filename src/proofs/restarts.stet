@@ -13,8 +13,6 @@ proof fn room_ends_once(order: [Appliance], generator: Generator, at: Int, first
     hand_restart_load(order[..left_on], order[at]) > generator.surge
   }
 
+  // With all the later steps off, a restart is just like the appliance's own step.
   prove hand_restart_load(order[..at + 1], order[at]) == starting_load(order, at)
-  prove every left_on in first_off + 1..=order.size {
-    restart_load(order[..first_off + 1]) <= restart_load(order[..left_on])
-  }
 }

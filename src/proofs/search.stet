@@ -52,14 +52,11 @@ proof fn choice_splits(candidates: [Candidate], choice: Int) {
     appliances_of(candidates),
   )
 
-  kept = candidates.filter(each => not has_bit(choice, each.bit))
-  unplugged = candidates.filter(each => has_bit(choice, each.bit))
   permutation_partition(
     candidates,
     each => not has_bit(choice, each.bit),
     each => has_bit(choice, each.bit),
   )
-  prove appliances_of(kept + unplugged) == appliances_of(kept) + appliances_of(unplugged)
 }
 
 proof fn order_is_ignored(a: [Candidate], b: [Candidate], choice: Int) {
@@ -169,9 +166,6 @@ spec fn is_cost(figures: (Int, Int, Int), order: [Candidate], choice: Int) -> Bo
 proof fn start_is_safe(start: [Appliance], rest: [Appliance], generator: Generator) {
   require is_safe(start + rest, generator)
   claim is_safe(start, generator)
-
-  prove restart_load(start) <= restart_load(start + rest)
-  prove day_within(start, generator.surge)
 }
 
 // One turn of `rest_fits`: what the next appliance adds, and when that's still safe.

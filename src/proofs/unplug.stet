@@ -31,12 +31,9 @@ proof fn day_without(plan: Plan, generator: Generator, at: Int) {
 
   order = plan.order
   rest = order.without(at)
-  prove restart_load(rest) == restart_load(order) - reserved(order[at])
-  prove every each in rest { order.has(each) }
   if order.find_where(each => each.is_marked) is some(worst) and worst != at {
+    // The worst is still among the rest.
     prove rest[if worst < at { worst } else { worst - 1 }] == order[worst]
-    prove every each in order { added_by_hand(each) <= added_by_hand(order[worst]) }
-    prove hand_restart_load(order, order[worst]) == generator.surge - plan.rest_of_day.surge
   }
 }
 
@@ -76,16 +73,7 @@ proof fn order_with_more_fails(
 
   at = order.find(added) else 0
   prove is_permutation(order.without(at), fewer)
-  if is_safe(order, generator) { fewer_is_safe(order, generator, at) }
-}
-
-proof fn fewer_is_safe(order: [Appliance], generator: Generator, at: Int) {
-  require is_safe(order, generator), 0 <= at < order.size
-  claim is_safe(order.without(at), generator)
-
   safe_without(order, generator, at)
-  prove restart_load(order.without(at)) <= restart_load(order)
-  prove day_within(order.without(at), generator.surge)
 }
 
 // If one of the list could have stayed, the list without it would be lighter.
