@@ -22,7 +22,10 @@ The file lists the generator and each appliance, in whole watts:
     Lights: running 150, starting 150, no compressor
 
 - `starting` is the whole load as the appliance starts, so it's at least `running`.
-- Write `compressor` for anything that restarts by itself, and `no compressor` for the rest.
+- Write `compressor` for anything that restarts by itself, and `no compressor` for the rest. A pump
+  that restarts by itself is still a `compressor`.
+- Add `, restarted by hand` after `no compressor` to mark an appliance that you start again during
+  the day. See "Starting an appliance again" below.
 - Give each appliance its own name. To leave one out, begin its line with `#` and a space. The
   tool reminds you of each such line on standard error, in case it's an accident.
 - A `#` straight before a digit doesn't leave a line out: `#2 fryer` is a name, and is counted. A
@@ -45,6 +48,13 @@ It prints:
 
     Surge spare is what's left if all the compressors that are on restart at once.
 
+    Starting one of these again later could overload the generator.
+    Switch off the steps shown, start it, then switch them back on in order:
+
+      Appliance    Over by  Switch off first
+      Exhaust fan    650 W  steps 5 to 6
+      Blender        150 W  step 6
+
 With `surge 5000` in the file, it prints this instead:
 
     NOT SAFE in any order.
@@ -63,6 +73,26 @@ With `surge 5000` in the file, it prints this instead:
 It exits with 0 for a safe order, 1 if there is none, 2 for a mistake in the file or the command
 line, and 3 if the output couldn't be written.
 
+## Starting an appliance again
+
+Mark what you restart all day:
+
+    Blender: running 700, starting 1400, no compressor, restarted by hand
+
+SAFE then means that you can start it again at any time, with everything else on, even as all the
+compressors restart. Start just one appliance by hand at a time. The surge spare for "Rest of the
+day" allows for the worst marked restart, while the order and the numbered steps' figures don't
+change. If a marked restart could exceed the surge limit, the truck is NOT SAFE, and what you're told
+to unplug leaves room for it. With its blender marked, the taco truck needs `surge 6650`.
+
+A compressor can't be marked, since its restarts are already counted.
+
+If starting an unmarked appliance again could exceed the surge limit, a SAFE answer ends with a
+warning, like the one above. The exit code is still 0. "Over by" is the overload if you switch
+nothing off, and the steps are the last ones of the order, as few as will do. So to restart the
+exhaust fan, switch off the griddle and the lights, start the fan, and then switch on the griddle and
+the lights again, letting each one settle. An appliance that isn't listed needs nothing switched off.
+
 ## How it chooses
 
 A compressor may restart at any time, so its starting watts stay reserved once it's on. Any other
@@ -78,19 +108,26 @@ tries every list that leaves the rest safe, and picks:
    keeps the first appliance on which they differ.
 
 For more than 20 appliances, it goes through the best order, and keeps each one that still fits in
-its turn. That list works too, but it may be much longer than it has to be.
+its turn, with room for the marked ones that are kept to restart. That list works too, but it may be
+much longer than it has to be.
 
 ## What's proved, and what's tested
 
 These are proved of the planner's answers, for any generator and any list of appliances.
-src/safety.stet defines "safe".
+src/safety.stet defines "safe", which includes restarting any one marked appliance.
 
 - An order that's called safe stays within both limits at every step and for the rest of the day,
   whichever compressors are stopped, running or restarting.
+- It stays within the surge limit when a marked appliance is started again, whatever the compressors
+  do, so long as nothing else is being started by hand.
+- So it does when any other appliance is started again: either that one has no warning, or the steps
+  in its warning are switched off first, and then put back in order.
+- The warnings are for exactly the unmarked appliances whose restart could exceed the surge limit, in
+  the order of their steps. Each overload is exact, and fewer of the last steps wouldn't do.
 - The order has every appliance exactly once.
 - If any order is safe, the planner's is.
-- Each figure for spare capacity, and each overload, is exact for the worst moment. No other order
-  has a smaller overload.
+- Each figure for spare capacity, and each overload, is exact for the worst moment. For a numbered
+  step, that's as its appliance starts. No other order has a smaller overload.
 - An appliance is listed as enough to unplug exactly when some order of the rest is safe.
 - Several are picked to unplug exactly when, whichever one appliance is left out, no order of the
   rest is safe.
@@ -111,17 +148,19 @@ These are proved of the command, for any file:
 
 These are only tested:
 
-- Making sense of one line: its name and watts, and whether it's a comment or has a mistake. The
-  tests replace and delete each byte of a small file, run lines of each kind together, cross them
+- Making sense of one line: its name, watts and mark, and whether it's a comment or has a mistake.
+  The tests replace and delete each byte of a small file, run lines of each kind together, cross them
   out, and retype them with odd spaces and invisible characters.
 - Accepting a file that has no mistake, refusing a repeated name or a second generator, and the
   reminder about a comment that has watts.
-- Turning the planner's answers into text, and printing it. On generated trucks of up to five
-  appliances, every word and figure is compared with a model that tries every order and every set of
-  restarts. The tests then unplug what a refusal names, and run the command again. How the columns
-  line up is checked on a few fixed trucks.
-- That the program finishes in good time, on 200,000 appliances, and when it searches among 20.
+- Turning the planner's answers into text, and printing it. That includes adding the warning to a
+  SAFE answer, and naming the moment of an overload. On generated trucks of up to five appliances,
+  every word and figure is compared with a model that tries every order and every set of restarts.
+  The tests then follow each warning in the model, or unplug what a refusal names and run the command
+  again. How the columns line up is checked on a few fixed trucks.
+- That the program finishes in good time, on 200,000 appliances, even with half of them marked or
+  listed, and when it searches among 20.
 - Which list a truck of more than 20 appliances gets, and the order in which a list is printed.
 
-A slip that leaves a valid file can't be noticed, such as 920 for 9200, a line that's missing, or
-stray text that ends up in a name. So check that the order lists everything that's aboard.
+A slip that leaves a valid file can't be noticed, such as 920 for 9200, a line or a mark that's
+missing, or stray text that ends up in a name. So check that the order lists everything that's aboard.
