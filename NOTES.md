@@ -1,7 +1,9 @@
 # Notes
 
 ## Open questions about the spec
-None.
+- What should I be told if what must stay on overloads the generator by itself? No list of the others
+  would work then, so rules 6 and 11 leave nothing to offer. For now the refusal has its usual
+  figures, and its advice says why there's no list.
 
 ## Rules that must always hold
 1. An order that I'm given never overloads my generator, at any step or later in the day, whichever
@@ -12,12 +14,15 @@ None.
    that's as its appliance starts. For the rest of the day, it allows for the worst marked restart.
 5. A refusal names each limit that's exceeded, and by how much. No order could do with less.
 6. If I unplug what I'm told to, the rest works, marked restarts included.
-7. With up to 20 appliances, I'm never told to unplug more of them than I have to.
+7. With up to 20 appliances in all, I'm never told to unplug more of them than I have to, given what
+   must stay on.
 8. A mistake in my file is pointed out. It's never skipped or guessed at.
 9. When I'm told SAFE, restarting a marked appliance never overloads my generator, whichever
    compressors restart.
 10. Nor does restarting any other: either it isn't listed in the warning, or I switch off the steps
     shown and then put them back in order.
+11. I'm never told to unplug an appliance that must stay on.
+12. Saying what must stay on never changes the verdict, the order or any figure.
 
 ## Other rules
 - Restarts count against the surge limit only, even those by hand. The continuous limit applies to
@@ -31,8 +36,13 @@ None.
   it, it names the first of those in the best order. Both lists of what to unplug follow that order.
 - The warning lists exactly the unmarked appliances whose restart could exceed the surge limit, in
   the order of their steps. A refusal has no warning.
-- The mark, `restarted by hand`, counts only as the last field of a line, after `no compressor`. On a
-  compressor it's a mistake, and so is any other extra field. In a name, it's part of the name.
+- The mark, `restarted by hand`, counts only straight after `no compressor`. On a compressor it's a
+  mistake. In a name, it's part of the name.
+- `must stay on` counts only as the last field of an appliance's line. Earlier among the fields, or
+  written twice, it's a mistake, and so is any other extra field. In a name, it's part of the name.
+- If anything must stay on, a refusal's advice begins by saying that it isn't offered, even if
+  unplugging it wouldn't have helped, or there's no list.
+- A warning's steps to switch off may include what must stay on, since that's only for a moment.
 - A file has exactly one generator line, anywhere in it, and its surge limit is at least its
   continuous limit. No appliance can be named "Generator".
 - A file with no appliances is safe, and the tool says that there's nothing to switch on.
@@ -50,7 +60,7 @@ None.
   `, surge 6500`. Nor may it have two numbers along with both `running` and `starting`, or both
   `continuous` and `surge`. Such a name has watts, and is refused as two lines that have run
   together.
-- So is a comment that has watts, and then ends with an appliance's line, marked or not.
+- So is a comment that has watts, and then ends with an appliance's line, with any of its endings.
 - Any other comment that has watts is a comment. It gets a reminder that they aren't counted, on
   standard error alone. The verdict and the exit code don't change.
 - Only the first mistake in a file is reported, with its line number.
