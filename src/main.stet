@@ -14,6 +14,7 @@ import ./truck_file
 //
 //   Generator: continuous 5000, surge 6500
 //   Fridge: running 700, starting 2200, compressor
+//   Freezer: running 500, starting 1500, compressor, must stay on
 //   Griddle: running 1500, starting 1500, no compressor
 //   Blender: running 700, starting 1400, no compressor, restarted by hand
 data Options { file: cli.File }

@@ -604,6 +604,34 @@ test "a compressor can't be marked" with scenarios {
   })
 }
 
+test "\"must stay on\" has to be the last field" with scenarios {
+  file = """
+    Generator: continuous 5000, surge 6500
+    Fridge: running 400, starting 1200, compressor
+    Freezer: running 500, starting 1500, compressor
+    Griddle: running 1800, starting 1800, no compressor
+    Exhaust fan: running 600, starting 1800, no compressor
+    Blender: running 700, starting 1400, no compressor, must stay on, restarted by hand
+    Lights: running 150, starting 150, no compressor
+    """
+  with_file(file, () => {
+    expect run_command("truck.txt") == CommandResult {
+      exit_code: 2,
+      stderr: "loadcheck: truck.txt, line 6: an appliance's line has to end with \"compressor\", "
+        + "\"no compressor\" or \"no compressor, restarted by hand\", after a comma. "
+        + "Only \", must stay on\" may follow that, once\n",
+    }
+  })
+}
+
+test "the help shows each field" with scenarios {
+  with_file("", () => {
+    help = run_command("--help").stdout
+    expect help.contains("compressor, restarted by hand")
+    expect help.contains("compressor, must stay on")
+  })
+}
+
 test "a line with no punctuation can't hide in the next appliance's name" with scenarios {
   file = """
     Generator: continuous 5000, surge 6500

@@ -19,6 +19,7 @@ pub fn SmallTruck.truck(self) -> Truck {
       starting: drawn.running + drawn.extra,
       has_compressor: drawn.kind == :compressor,
       is_marked: drawn.kind == :marked,
+      must_stay_on: false,
     })
   }
 

@@ -4,20 +4,29 @@ import ./truck { Appliance, Generator, Truck, Watts }
 pub fn plain(name: Str, running: Watts, starting: Watts) -> Appliance {
   require running <= starting
 
-  Appliance { name, running, starting, has_compressor: false, is_marked: false }
+  Appliance {
+    name,
+    running,
+    starting,
+    has_compressor: false,
+    is_marked: false,
+    must_stay_on: false,
+  }
 }
 
 pub fn marked(name: Str, running: Watts, starting: Watts) -> Appliance {
   require running <= starting
 
-  Appliance { name, running, starting, has_compressor: false, is_marked: true }
+  Appliance { name, running, starting, has_compressor: false, is_marked: true, must_stay_on: false }
 }
 
 pub fn compressor(name: Str, running: Watts, starting: Watts) -> Appliance {
   require running <= starting
 
-  Appliance { name, running, starting, has_compressor: true, is_marked: false }
+  Appliance { name, running, starting, has_compressor: true, is_marked: false, must_stay_on: false }
 }
+
+pub fn staying(appliance: Appliance) -> Appliance { Appliance { ..appliance, must_stay_on: true } }
 
 pub fn generator(continuous: Watts, surge: Watts) -> Generator {
   require continuous <= surge
@@ -30,7 +39,8 @@ pub fn file_for(truck: Truck) -> Text {
   for each in truck.appliances {
     kind = if each.has_compressor { "compressor" } else { "no compressor" }
     mark = if each.is_marked { ", restarted by hand" } else { "" }
-    text += "{each.name}: running {each.running}, starting {each.starting}, {kind}{mark}\n"
+    stay = if each.must_stay_on { ", must stay on" } else { "" }
+    text += "{each.name}: running {each.running}, starting {each.starting}, {kind}{mark}{stay}\n"
   }
 
   text

@@ -10,12 +10,14 @@ pub data Generator { continuous: Watts, surge: Watts } where continuous <= surge
 
 // `starting` is all that the appliance draws as it starts, and not an addition to `running`.
 // `is_marked` says that the owner may start it again by hand at any time.
+// `must_stay_on` only keeps it out of the lists of what to unplug.
 pub data Appliance {
   name: Text,
   running: Watts,
   starting: Watts,
   has_compressor: Bool,
   is_marked: Bool,
+  must_stay_on: Bool,
 } where running <= starting and not (has_compressor and is_marked)
 
 pub data Truck { generator: Generator, appliances: List<Appliance> }

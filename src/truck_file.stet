@@ -3,6 +3,7 @@
 //     # A comment
 //     Generator: continuous 5000, surge 6500
 //     Fridge: running 700, starting 2200, compressor
+//     Freezer: running 500, starting 1500, compressor, must stay on
 //     Griddle: running 1500, starting 1500, no compressor
 //     Blender: running 700, starting 1400, no compressor, restarted by hand
 //
@@ -17,7 +18,7 @@ pub table Problem   | message: Str {
   joined_lines      | "this looks like two lines run together, so give each a line of its own"
   bad_generator     | "expected a line like \"Generator: continuous 5000, surge 6500\""
   bad_appliance     | "expected a line like \"Fridge: running 700, starting 2200, compressor\""
-  bad_compressor    | "an appliance's line has to end with \"compressor\", \"no compressor\" or \"no compressor, restarted by hand\", after a comma"
+  bad_compressor    | "an appliance's line has to end with \"compressor\", \"no compressor\" or \"no compressor, restarted by hand\", after a comma. Only \", must stay on\" may follow that, once"
   marked_compressor | "a compressor's restarts are already counted, so leave out \", restarted by hand\""
   bad_watts         | "write watts as a whole number, with only digits, like 1500"
   too_many_watts    | "this number is too large"
@@ -36,6 +37,7 @@ pub data Mistake { line: Int?, problem: Problem }
 pub data Reading { truck: Truck, comments_with_watts: List<Int> }
 
 const hand_mark = "restarted by hand"
+const stay_field = "must stay on"
 
 type Entry = nothing | comment_with_watts | generator(Generator) | appliance(Appliance)
 
@@ -160,14 +162,13 @@ fn parse_comment(line: Str) -> Entry {
 
 fn ends_like_appliance(line: Str) -> Bool {
   lower = line.lower_ascii()
-  (before, last) = lower.cut_last(',')
-  unmarked = if last is some(field) and field.trim() == hand_mark {
-    before.trim()
-  } else {
-    lower[..]
-  }
+  without_last_field(without_last_field(lower, stay_field), hand_mark).ends_with("compressor")
+}
 
-  unmarked.ends_with("compressor")
+// Leaves the line as it is if it ends with anything else.
+fn without_last_field(line: Str, field: Str) -> Str {
+  (before, some(last)) = line.cut_last(',') else return line
+  if last.trim() == field { before.trim() } else { line }
 }
 
 fn has_two_entries(line: Str) -> Bool {
@@ -230,7 +231,10 @@ fn parse_appliance(name: Str, fields: [Text]) -> Appliance {
   starting = parse_watts(fields[1].strip_prefix("starting ") else fail Problem.bad_appliance)
   if starting < running { fail Problem.low_starting }
 
-  (has_compressor, is_marked) = match fields[2..] {
+  ending = fields[2..]
+  must_stay_on = ending.last() is some(field) and field == stay_field
+  kind = if must_stay_on { ending[..ending.size - 1] } else { ending }
+  (has_compressor, is_marked) = match kind {
     ["compressor"] => (true, false)
     ["no compressor"] => (false, false)
     ["no compressor", last] if last == hand_mark => (false, true)
@@ -238,7 +242,7 @@ fn parse_appliance(name: Str, fields: [Text]) -> Appliance {
     else => fail Problem.bad_compressor
   }
 
-  Appliance { name, running, starting, has_compressor, is_marked }
+  Appliance { name, running, starting, has_compressor, is_marked, must_stay_on }
 }
 
 fn parse_watts(digits: Str) -> Watts {

@@ -1,5 +1,5 @@
 import ./model
-import ./samples { compressor, file_for, marked, plain }
+import ./samples { compressor, file_for, marked, plain, staying }
 
 const generator_line = "Generator: continuous 10, surge 20\n"
 
@@ -39,6 +39,21 @@ test "the mark's words in a name mark nothing" {
   expect appliances_in("{name}: running 1, starting 2, no compressor") == [plain(name, 1, 2)]
 }
 
+test "any appliance may have to stay on, in any case and with any spacing" {
+  (kind, appliance) = each(
+    ("compressor", compressor("a", 1, 2)),
+    ("no compressor", plain("a", 1, 2)),
+    ("no compressor, restarted by hand", marked("a", 1, 2)),
+  )
+  ending = each(", must stay on", " ,MUST\tStay  on \r", ",\u{a0}Must stay On")
+  expect appliances_in("a: running 1, starting 2, {kind}{ending}") == [staying(appliance)]
+}
+
+test "\"must stay on\" in a name is part of the name" {
+  name = each("Fridge, must stay on", "must stay on")
+  expect appliances_in("{name}: running 1, starting 2, compressor") == [compressor(name, 1, 2)]
+}
+
 test "a name keeps the invisible characters that shape it" {
   name = each("یخ\u{200c}چال", "👩\u{200d}🍳 grill", "Freezer ❄\u{fe0f}")
   expect appliances_in("{name}: running 1, starting 2, compressor") == [compressor(name, 1, 2)]
@@ -49,35 +64,44 @@ test "watts go from zero to the largest Int" {
     == [compressor("a", 0, Int.max_value())]
 }
 
-table BadLine    | text: Str                                       | problem: Problem {
-  no_colon       | "a running 1, starting 2, compressor"           | :bad_appliance
-  stray_colon    | "a: running 1, starting: 2, compressor"         | :bad_appliance
-  no_name        | ": running 1, starting 2, compressor"           | :bad_appliance
-  no_space       | "#a: running 1, starting 2, compressor"         | :crossed_out
-  slashes        | "// a: running 1, starting 2, compressor"       | :crossed_out
-  no_starting    | "a: running 1, compressor"                      | :bad_appliance
-  swapped        | "a: starting 2, running 1, compressor"          | :bad_appliance
-  no_kind        | "a: running 1, starting 2"                      | :bad_compressor
-  misspelled     | "a: running 1, starting 2, compresor"           | :bad_compressor
+table BadLine    | text: Str                                        | problem: Problem {
+  no_colon       | "a running 1, starting 2, compressor"            | :bad_appliance
+  stray_colon    | "a: running 1, starting: 2, compressor"          | :bad_appliance
+  no_name        | ": running 1, starting 2, compressor"            | :bad_appliance
+  no_space       | "#a: running 1, starting 2, compressor"          | :crossed_out
+  slashes        | "// a: running 1, starting 2, compressor"        | :crossed_out
+  no_starting    | "a: running 1, compressor"                       | :bad_appliance
+  swapped        | "a: starting 2, running 1, compressor"           | :bad_appliance
+  no_kind        | "a: running 1, starting 2"                       | :bad_compressor
+  misspelled     | "a: running 1, starting 2, compresor"            | :bad_compressor
   both_kinds     | "a: running 1, starting 2, no compressor, compressor" | :bad_compressor
   marked_fridge  | "a: running 1, starting 2, compressor, restarted by hand" | :marked_compressor
-  only_mark      | "a: running 1, starting 2, restarted by hand"   | :bad_compressor
+  only_mark      | "a: running 1, starting 2, restarted by hand"    | :bad_compressor
   mark_first     | "a: running 1, starting 2, restarted by hand, no compressor" | :bad_compressor
   other_field    | "a: running 1, starting 2, no compressor, restarted" | :bad_compressor
-  empty_field    | "a: running 1, starting 2, no compressor,"      | :bad_compressor
+  empty_field    | "a: running 1, starting 2, no compressor,"       | :bad_compressor
   after_mark     | "a: running 1, starting 2, no compressor, restarted by hand, often" | :bad_compressor
   marked_limits  | "Generator: continuous 1, surge 2, restarted by hand" | :bad_generator
-  negative       | "a: running -1, starting 2, compressor"         | :bad_watts
-  fraction       | "a: running 1.5, starting 2, compressor"        | :bad_watts
-  thousands      | "a: running 1, starting 2,200, compressor"      | :bad_watts
-  unit           | "a: running 1, starting 2 kW, compressor"       | :bad_watts
+  only_stay      | "a: running 1, starting 2, must stay on"         | :bad_compressor
+  stay_first     | "a: must stay on, running 1, starting 2, compressor" | :bad_appliance
+  stay_early     | "a: running 1, starting 2, must stay on, compressor" | :bad_compressor
+  stay_then_mark | "a: running 1, starting 2, no compressor, must stay on, restarted by hand" | :bad_compressor
+  stay_twice     | "a: running 1, starting 2, compressor, must stay on, must stay on" | :bad_compressor
+  stay_no_comma  | "a: running 1, starting 2, compressor must stay on" | :bad_compressor
+  stay_no_watts  | "a: running 1, must stay on"                     | :bad_appliance
+  mark_then_stay | "a: running 1, starting 2, compressor, restarted by hand, must stay on" | :marked_compressor
+  staying_limits | "Generator: continuous 1, surge 2, must stay on" | :bad_generator
+  negative       | "a: running -1, starting 2, compressor"          | :bad_watts
+  fraction       | "a: running 1.5, starting 2, compressor"         | :bad_watts
+  thousands      | "a: running 1, starting 2,200, compressor"       | :bad_watts
+  unit           | "a: running 1, starting 2 kW, compressor"        | :bad_watts
   huge           | "a: running 1, starting 9223372036854775808, compressor" | :too_many_watts
-  low_starting   | "a: running 2, starting 1, compressor"          | :low_starting
-  no_surge       | "Generator: continuous 1"                       | :bad_generator
-  low_surge      | "Generator: continuous 2, surge 1"              | :low_surge
-  two_generators | "Generator: continuous 1, surge 2"              | :second_generator
-  escape         | "a\u{1b}[2J: running 1, starting 2, compressor" | :control_character
-  hidden_by_cr   | "# note\ra: running 1, starting 2, compressor"  | :control_character
+  low_starting   | "a: running 2, starting 1, compressor"           | :low_starting
+  no_surge       | "Generator: continuous 1"                        | :bad_generator
+  low_surge      | "Generator: continuous 2, surge 1"               | :low_surge
+  two_generators | "Generator: continuous 1, surge 2"               | :second_generator
+  escape         | "a\u{1b}[2J: running 1, starting 2, compressor"  | :control_character
+  hidden_by_cr   | "# note\ra: running 1, starting 2, compressor"   | :control_character
 }
 
 test "a mistake is reported with its line" {
@@ -112,6 +136,7 @@ test "a line that has run into the next is refused" {
     "Fridge running 400, starting 9200, compressor",
     "Fridge: running 400",
     "Blender: running 7, starting 9, no compressor, restarted by hand",
+    "Fridge: running 400, starting 9200, compressor, must stay on",
     "Fridge:  running   400,  starting  9200,  compressor",
     "Generator: continuous 1, surge 2",
     "Generator: continuous 1",
@@ -121,6 +146,7 @@ test "a line that has run into the next is refused" {
   second = each(
     "Lights: running 1, starting 1, no compressor",
     "Mixer: running 1, starting 2, no compressor, restarted by hand",
+    "Till: running 1, starting 1, no compressor, must stay on",
     "# old: running 300, starting 900, compressor",
     "Generator: continuous 1, surge 2",
   )
@@ -196,6 +222,8 @@ test "a line that's left out can't take the next appliance with it" {
     "no compressor, restarted by hand",
     "no compressor ,Restarted\u{a0} BY hand ",
     "compressor, restarted by hand",
+    "compressor, must stay on",
+    "no compressor, restarted by hand ,MUST\u{a0} stay on ",
   )
   expect appliances_in("{first} Fridge: running 1, starting 2, {ending}") fails Mistake {
     line: 2,
@@ -213,8 +241,10 @@ test "just the comments that have watts are pointed out" {
     # Keep the fan running for 5 minutes before starting the fryer
     # In winter: running 300. In summer: running 400, restarted by hand
     # Mixer: running 1, starting 2, no compressor, restarted by hand
+    # In winter: running 300. In summer: running 400, must stay on
+    # Freezer: running 1, starting 2, compressor, must stay on
     """
-  expect parse(text).comments_with_watts == [2, 4, 5, 7, 8]
+  expect parse(text).comments_with_watts == [2, 4, 5, 7, 8, 9, 10]
 }
 
 table Line  | text: Str   | running: Int {
@@ -226,6 +256,7 @@ table Line  | text: Str   | running: Int {
   fan       | "Roof: fan:RUNNING\t2 ,starting 9,no compressor" | 2
   numbered  | "#2 fryer: running 4, starting 9, no compressor" | 4
   blender   | "Blender: running 16, starting 20, no compressor, restarted by hand" | 16
+  freezer   | "Freezer: running 32, starting 40, compressor, must stay on" | 32
 }
 
 test "whichever line breaks are lost, every appliance is counted or its line is pointed out" {
@@ -283,7 +314,7 @@ fn look_alikes(line: Str) -> List<Text> {
 fn meaning(contents: Str) -> Text {
   reading = parse(contents) catch mistake { return "line {mistake.line else 0}: {mistake.problem}" }
   loads = reading.truck.appliances.map(
-    each => (each.running, each.starting, each.has_compressor, each.is_marked)
+    each => (each.running, each.starting, each.has_compressor, each.is_marked, each.must_stay_on)
   )
   "{reading.truck.generator} {loads} {reading.comments_with_watts}"
 }
@@ -347,7 +378,7 @@ test "a line that's crossed out is refused, whatever follows the mark" {
   }
 }
 
-test "one damaged byte never makes an appliance or its mark vanish" {
+test "one damaged byte never makes an appliance or one of its fields vanish" {
   ending = each("\n", "\r\n")
   lines: List<Text> = [
     "Fridge: running 1, starting 2, compressor",
@@ -355,6 +386,7 @@ test "one damaged byte never makes an appliance or its mark vanish" {
     "Fan: running 3, starting 4, no compressor",
     "Blender: running 7, starting 8, no compressor, restarted by hand",
     "Freezer: running 5, starting 6, compressor",
+    "Till: running 0, starting 0, no compressor, must stay on",
   ]
   file = concat([lines.join(ending), ending])
 
@@ -364,8 +396,10 @@ test "one damaged byte never makes an appliance or its mark vanish" {
 
     for contents in damaged {
       reading = parse(contents) catch _ { continue }
-      expect reading.truck.appliances.map(each => each.has_compressor) == [true, false, false, true]
-      expect reading.truck.appliances.map(each => each.is_marked) == [false, false, true, false]
+      found = reading.truck.appliances
+      expect found.map(each => each.has_compressor) == [true, false, false, true, false]
+      expect found.map(each => each.is_marked) == [false, false, true, false, false]
+      expect found.map(each => each.must_stay_on) == [false, false, false, false, true]
     }
   }
 }
