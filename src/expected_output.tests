@@ -101,14 +101,24 @@ fn first_moment_at(peak: Int, order: [Appliance]) -> Text {
 }
 
 fn advice(order: [Appliance], truck: Truck) -> Text {
+  others = order.filter(each => not each.must_stay_on)
+  (opening, one) = if others.size == order.size {
+    ("\n", "one appliance")
+  } else {
+    ("\nWhat must stay on isn't offered below.\n", "one of the others")
+  }
+
   choices =
-    order.filter(choice => some_order_works(order.filter(each => each != choice), truck.generator))
+    others.filter(choice => some_order_works(order.filter(each => each != choice), truck.generator))
   if not choices.is_empty() {
-    return "\nUnplug any ONE of these, and check again for the order:\n\n" + listing(choices)
+    return "{opening}Unplug any ONE of these, and check again for the order:\n\n" + listing(choices)
   }
 
   unplugged = model.best_to_unplug(truck)
-  "\nUnplugging just one appliance isn't enough. Here is one choice that works.\n"
+    else return "{opening}By itself it's too much for the generator, "
+      + "so unplugging other things can't help.\n"
+
+  "{opening}Unplugging just {one} isn't enough. Here is one choice that works.\n"
     + "Unplug ALL of these, and check again for the order:\n\n"
     + listing(order.filter(each => unplugged.has(each)))
 }

@@ -3,7 +3,7 @@ import server/scenarios { CommandResult, run_command, start_command }
 import ./expected_output
 import ./model
 import ./samples { compressor, generator, marked, plain }
-import ./truck { Truck }
+import ./truck { Appliance, Truck }
 
 const tacos: [u8] = embed "../examples/tacos.txt"
 
@@ -414,6 +414,171 @@ test "a truck of 21 appliances keeps room for its marked ones to restart" with s
     """)
 }
 
+// The taco truck with these limits, where the appliances that are named must stay on.
+fn tacos_keeping(names: [Str], continuous: Int, surge: Int) -> Text {
+  tacos.utf8_lossy()
+    .replace("continuous 5000, surge 6500", "continuous {continuous}, surge {surge}")
+    .lines()
+    .map(line => if names.has(line.cut(':').0) { "{line}, must stay on\n" } else { "{line}\n" })
+    .join("")
+}
+
+test "what must stay on isn't offered, though it would be enough" with scenarios {
+  file = tacos_keeping(["Fridge", "Freezer"], 5000, 5000)
+  expect_output(file, 1, """
+    NOT SAFE in any order.
+
+    The surge limit of 5000 W is exceeded by 950 W.
+    Even in the best order, the load reaches 5950 W
+    when Lights starts just as the compressors that are already on restart.
+
+    What must stay on isn't offered below.
+    Unplug any ONE of these, and check again for the order:
+
+      Appliance  Running  Starting
+      Griddle     1800 W    1800 W
+    """)
+}
+
+test "a warning may switch off what must stay on" with scenarios {
+  file = tacos_keeping(["Fridge", "Freezer", "Lights"], 5000, 6500)
+  expect_output(file, 0, """
+    SAFE in this order. Let each appliance settle before you switch on the next.
+
+    Step  Switch on             Continuous spare  Surge spare
+       1  Exhaust fan                     4400 W       4700 W
+       2  Blender                         3700 W       4500 W
+       3  Fridge (compressor)             3300 W       4000 W
+       4  Freezer (compressor)            2800 W       2500 W
+       5  Griddle                         1000 W        700 W
+       6  Lights                           850 W        550 W
+          Rest of the day                  850 W        550 W
+
+    Surge spare is what's left if all the compressors that are on restart at once.
+
+    Starting one of these again later could overload the generator.
+    Switch off the steps shown, start it, then switch them back on in order:
+
+      Appliance    Over by  Switch off first
+      Exhaust fan    650 W  steps 5 to 6
+      Blender        150 W  step 6
+    """)
+}
+
+test "several of the others are unplugged in place of one that must stay on" with scenarios {
+  file = tacos_keeping(["Fridge", "Freezer", "Griddle"], 5000, 5150)
+  expect_output(file, 1, """
+    NOT SAFE in any order.
+
+    The surge limit of 5150 W is exceeded by 800 W.
+    Even in the best order, the load reaches 5950 W
+    when Lights starts just as the compressors that are already on restart.
+
+    What must stay on isn't offered below.
+    Unplugging just one of the others isn't enough. Here is one choice that works.
+    Unplug ALL of these, and check again for the order:
+
+      Appliance  Running  Starting
+      Blender      700 W    1400 W
+      Lights       150 W     150 W
+    """)
+}
+
+test "the fewest of the others are unplugged when both limits are exceeded" with scenarios {
+  file = tacos_keeping(["Fridge", "Freezer"], 3000, 3300)
+  expect_output(file, 1, """
+    NOT SAFE in any order.
+
+    The continuous limit of 3000 W is exceeded by 1150 W.
+    With everything running, the load is 4150 W.
+
+    The surge limit of 3300 W is exceeded by 2650 W.
+    Even in the best order, the load reaches 5950 W
+    when Lights starts just as the compressors that are already on restart.
+
+    What must stay on isn't offered below.
+    Unplugging just one of the others isn't enough. Here is one choice that works.
+    Unplug ALL of these, and check again for the order:
+
+      Appliance  Running  Starting
+      Blender      700 W    1400 W
+      Griddle     1800 W    1800 W
+      Lights       150 W     150 W
+    """)
+}
+
+test "a marked appliance that must stay on is left room to restart" with scenarios {
+  file = """
+    Generator: continuous 5000, surge 6000
+    Fridge: running 400, starting 1200, compressor
+    Freezer: running 500, starting 1500, compressor
+    Griddle: running 1800, starting 1800, no compressor, must stay on
+    Exhaust fan: running 600, starting 1800, no compressor
+    Blender: running 700, starting 1400, no compressor, restarted by hand ,  MUST  Stay on
+    Lights: running 150, starting 150, no compressor
+    """
+  expect_output(file, 1, """
+    NOT SAFE in any order.
+
+    The surge limit of 6000 W is exceeded by 650 W.
+    Even in the best order, the load reaches 6650 W
+    when Blender starts again later in the day.
+
+    What must stay on isn't offered below.
+    Unplug any ONE of these, and check again for the order:
+
+      Appliance             Running  Starting
+      Fridge (compressor)     400 W    1200 W
+      Freezer (compressor)    500 W    1500 W
+    """)
+}
+
+test "a tie among the others keeps what's earlier in the file" with scenarios {
+  file = """
+    Generator: continuous 2050, surge 2500
+    Till: running 50, starting 50, no compressor, must stay on
+    Urn: running 1000, starting 1000, no compressor
+    Warmer: running 1000, starting 1000, no compressor
+    Toaster: running 1000, starting 1000, no compressor, must stay on
+    Kettle: running 1000, starting 1000, no compressor
+    """
+  expect_output(file, 1, """
+    NOT SAFE in any order.
+
+    The continuous limit of 2050 W is exceeded by 2000 W.
+    With everything running, the load is 4050 W.
+
+    The surge limit of 2500 W is exceeded by 1550 W.
+    Even in the best order, the load reaches 4050 W
+    when Kettle starts with other appliances already running.
+
+    What must stay on isn't offered below.
+    Unplugging just one of the others isn't enough. Here is one choice that works.
+    Unplug ALL of these, and check again for the order:
+
+      Appliance  Running  Starting
+      Warmer      1000 W    1000 W
+      Kettle      1000 W    1000 W
+    """)
+}
+
+test "there's no list if what must stay on is too much by itself" with scenarios {
+  file = tacos_keeping(["Fridge", "Freezer"], 2500, 2699)
+  expect_output(file, 1, """
+    NOT SAFE in any order.
+
+    The continuous limit of 2500 W is exceeded by 1650 W.
+    With everything running, the load is 4150 W.
+
+    The surge limit of 2699 W is exceeded by 3251 W.
+    Even in the best order, the load reaches 5950 W
+    when Lights starts just as the compressors that are already on restart.
+
+    What must stay on isn't offered below.
+    By itself it's too much for the generator, so unplugging other things can't help.
+    """)
+}
+
 test "the verdict and the overloads agree with trying every order" (small: model.SmallTruck)
     with scenarios {
   truck = small.truck()
@@ -477,7 +642,12 @@ fn expect_restarts_work(truck: Truck, answer: Str) {
 }
 
 fn expect_advice_works(truck: Truck, refusal: Str) {
-  (_, some(rows)) = refusal.cut_text("Starting\n") else panic("a refusal lists what to unplug")
+  staying = truck.appliances.filter(each => each.must_stay_on)
+  (_, some(rows)) = refusal.cut_text("Starting\n") else {
+    expect run_on(Truck { ..truck, appliances: staying }).exit_code == 1
+    return
+  }
+
   names = rows.lines().map(row => "{row.trim().cut(' ').0}")
   choices: List<List<Text>> = if refusal.contains("any ONE") {
     names.map(name => [name])
@@ -486,6 +656,7 @@ fn expect_advice_works(truck: Truck, refusal: Str) {
   }
 
   expect not names.is_empty()
+  expect not staying.any(each => names.has(each.name))
   for unplugged in choices {
     rest = truck.appliances.filter(each => not unplugged.has(each.name))
     expect run_on(Truck { ..truck, appliances: rest }).exit_code == 0
@@ -528,6 +699,42 @@ test "the whole output is right under every small generator" with scenarios {
     for continuous in 0..=4 {
       for surge in continuous..=7 {
         expect_right_answer(Truck { generator: generator(continuous, surge), appliances })
+      }
+    }
+  })
+}
+
+// Up to the advice, the answer also has to be the one for a file without the field.
+fn expect_only_advice_changes(truck: Truck) {
+  expect_right_answer(truck)
+
+  without = truck.appliances.map(each => Appliance { ..each, must_stay_on: false })
+  before = run_on(Truck { ..truck, appliances: without })
+  after = run_on(truck)
+  expect after.exit_code == before.exit_code
+  expect up_to_advice(after.stdout) == up_to_advice(before.stdout)
+}
+
+fn up_to_advice(answer: Str) -> Str {
+  answer.cut_text("\nUnplug").0.cut_text("\n\nWhat must stay on").0.trim_end()
+}
+
+test "what must stay on changes only the advice" (drawn: model.StayingTruck) with scenarios {
+  with_file("", () => expect_only_advice_changes(drawn.truck()))
+}
+
+test "the whole output is right for each choice of what must stay on" with scenarios {
+  aboard = each(
+    [compressor("a", 1, 3), plain("b", 2, 2), plain("c", 1, 4), compressor("d", 0, 1)],
+    [marked("a", 1, 3), marked("b", 1, 4), compressor("c", 1, 2), plain("d", 1, 1)],
+  )
+  choice = each(1..16)
+  appliances =
+    List.filled_by(4, at => Appliance { ..aboard[at], must_stay_on: ((choice >> at) & 1) == 1 })
+  with_file("", () => {
+    for continuous in [2, 4] {
+      for surge in continuous..=8 {
+        expect_only_advice_changes(Truck { generator: generator(continuous, surge), appliances })
       }
     }
   })

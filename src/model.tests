@@ -27,6 +27,16 @@ pub fn SmallTruck.truck(self) -> Truck {
   Truck { generator, appliances }
 }
 
+// A small truck, and which of its appliances must stay on.
+pub data StayingTruck { small: SmallTruck, stays: [Bool; 5] }
+
+pub fn StayingTruck.truck(self) -> Truck {
+  var truck = @small.truck()
+  for at, edit each in truck.appliances { each.must_stay_on = @stays[at] }
+
+  truck
+}
+
 // The highest draw of these appliances, over every choice of compressors that restart.
 pub fn highest_draw(on: [Appliance]) -> Int {
   var highest = 0
@@ -104,17 +114,19 @@ fn given_back(appliance: Appliance) -> Int {
   if appliance.has_compressor { 0 } else { appliance.starting - appliance.running }
 }
 
-// The list to unplug from a truck of up to 20 appliances, in the file's order.
-pub fn best_to_unplug(truck: Truck) -> List<Appliance> {
+// The list to unplug from a truck of up to 20 appliances, in the file's order, if any list works.
+pub fn best_to_unplug(truck: Truck) -> List<Appliance>? {
   var lists: List<List<Appliance>> = [[]]
-  for each in truck.appliances { lists += lists.map(list => list + [each]) }
+  for each in truck.appliances {
+    if not each.must_stay_on { lists += lists.map(list => list + [each]) }
+  }
 
-  var best = copy truck.appliances
+  var best: List<Appliance>? = none
   for list in lists {
+    if best is some(other) and not is_better(list, other, truck.appliances) { continue }
+
     rest = truck.appliances.filter(each => not list.has(each))
-    if is_better(list, best, truck.appliances) and some_order_works(rest, truck.generator) {
-      best = list
-    }
+    if some_order_works(rest, truck.generator) { best = list }
   }
 
   best

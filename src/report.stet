@@ -114,12 +114,17 @@ fn advice(plan: Plan, listed: [Appliance], generator: Generator) -> Text {
   proved require has_true_figures(plan, generator), releases_most_first(plan.order)
   proved require is_permutation(plan.order, listed)
 
-  match unplug.advise(plan, listed, generator) {
+  has_staying = listed.any(each => each.must_stay_on)
+  opening = if has_staying { "\nWhat must stay on isn't offered below.\n" } else { "\n" }
+  one = if has_staying { "one of the others" } else { "one appliance" }
+  opening + match unplug.advise(plan, listed, generator) {
     :any_one(choices) =>
-      "\nUnplug any ONE of these, and check again for the order:\n\n" + appliance_table(choices)
-    :all(split) => "\nUnplugging just one appliance isn't enough. Here is one choice that works.\n"
+      "Unplug any ONE of these, and check again for the order:\n\n" + appliance_table(choices)
+    :all(split) => "Unplugging just {one} isn't enough. Here is one choice that works.\n"
       + "Unplug ALL of these, and check again for the order:\n\n"
       + appliance_table(split.unplugged)
+    :no_list =>
+      "By itself it's too much for the generator, so unplugging other things can't help.\n"
   }
 }
 

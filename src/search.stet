@@ -59,7 +59,8 @@ fn best_choice(order: [Candidate], generator: Generator) -> Int {
   claim is_safe(kept_by(order, result), generator)
   claim beats_all(order, result, generator)
 
-  // Unplugging everything always works, so that's the choice to beat.
+  // Unplugging everything always works, so that's the choice to beat. If anything must stay on,
+  // unplugging just the others beats it.
   everything = (1 << order.size) - 1
   prove every each in order { has_bit(everything, each.bit) } by {
     lowest_bits_are_set(order.size, each.bit)
@@ -75,13 +76,17 @@ fn best_choice(order: [Candidate], generator: Generator) -> Int {
     invariant every tried in 0..choice { beats(order, best, tried, generator) }
 
     next = cost(order, choice)
-    if next < least and rest_fits(order, choice, generator) {
+    if next < least and rest_fits(order, choice, generator) and is_allowed(order, choice) {
       best = choice
       least = next
     }
   }
 
   best
+}
+
+fn is_allowed(order: [Candidate], choice: Int) -> Bool {
+  not order.any(each => each.appliance.must_stay_on and unplugs(choice, each.bit))
 }
 
 // The owner wants the fewest appliances, then the fewest compressors, and then to keep what comes

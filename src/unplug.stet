@@ -13,8 +13,9 @@ import ./truck { Appliance, Generator, Load }
 
 part proofs/unplug
 
-// Unplug any one of these appliances, or all of them.
-pub type Advice = any_one(List<Appliance>) | all(Split)
+// Unplug any one of these appliances, or all of them. There's no list if what must stay on is too
+// much by itself.
+pub type Advice = any_one(List<Appliance>) | all(Split) | no_list
 
 // `listed` has the plan's appliances in the file's order.
 pub fn advise(plan: Plan, listed: [Appliance], generator: Generator) -> Advice {
@@ -59,6 +60,9 @@ pub fn advise(plan: Plan, listed: [Appliance], generator: Generator) -> Advice {
     wins_ties(split.unplugged, listed, generator)
   }
 
+  staying = plan.order.filter(each => each.must_stay_on)
+  if not measure(staying, generator).is_safe() { return :no_list }
+
   is_enough = is_enough_alone(plan, generator)
   prove every at in 0..plan.order.size {
     is_enough[at] != is_impossible(plan.order.without(at), generator)
@@ -68,7 +72,7 @@ pub fn advise(plan: Plan, listed: [Appliance], generator: Generator) -> Advice {
 
   var choices = List<Appliance>()
   for at, appliance in plan.order {
-    if is_enough[at] { choices.push(appliance) }
+    if is_enough[at] and not appliance.must_stay_on { choices.push(appliance) }
   }
 
   if not choices.is_empty() { return :any_one(choices) }
