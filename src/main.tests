@@ -562,6 +562,29 @@ test "a tie among the others keeps what's earlier in the file" with scenarios {
     """)
 }
 
+test "a truck of 21 appliances keeps what must stay on first" with scenarios {
+  file = "Generator: continuous 2500, surge 2850\n"
+    + numbered("Lamp", 19, 100)
+    + "Fridge: running 400, starting 1200, compressor, must stay on\n"
+    + "Till: running 50, starting 50, no compressor\n"
+  expect_output(file, 1, """
+    NOT SAFE in any order.
+
+    The surge limit of 2850 W is exceeded by 300 W.
+    Even in the best order, the load reaches 3150 W
+    when Till starts just as the compressors that are already on restart.
+
+    What must stay on isn't offered below.
+    Unplugging just one of the others isn't enough. Here is one choice that works.
+    Unplug ALL of these, and check again for the order:
+
+      Appliance  Running  Starting
+      Lamp 17      100 W     100 W
+      Lamp 18      100 W     100 W
+      Lamp 19      100 W     100 W
+    """)
+}
+
 test "there's no list if what must stay on is too much by itself" with scenarios {
   file = tacos_keeping(["Fridge", "Freezer"], 2500, 2699)
   expect_output(file, 1, """

@@ -143,10 +143,11 @@ fn is_better(list: [Appliance], other: [Appliance], file: [Appliance]) -> Bool {
   other.has(first)
 }
 
-// The list to unplug from a larger truck: whatever doesn't fit when its turn comes.
+// The list to unplug from a larger truck. What must stay on is kept first, and then each of the
+// others that fits when its turn comes.
 pub fn left_over(truck: Truck) -> List<Appliance> {
-  var kept = List<Appliance>(), unplugged = List<Appliance>()
-  for each in described_order(truck.appliances) {
+  var kept = truck.appliances.filter(each => each.must_stay_on), unplugged = List<Appliance>()
+  for each in described_order(truck.appliances).filter(each => not each.must_stay_on) {
     fits = some_order_works(kept + [each], truck.generator)
     if fits { kept.push(each) } else { unplugged.push(each) }
   }

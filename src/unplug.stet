@@ -127,14 +127,43 @@ spec fn none_could_stay(unplugged: [Appliance], kept: [Appliance], generator: Ge
   every each in unplugged { is_impossible(kept + [each], generator) }
 }
 
-// Goes through the order, and keeps each appliance that still fits. Another choice might unplug
-// fewer, so this is for a truck that's too large to search.
+// What some appliances take from the generator, if they're switched on in turn. `surge` is their
+// highest load, at a step or at a marked restart.
+data Need { running: Load = 0, reserved: Load = 0, surge: Load = 0 }
+
+// The need if `first` goes on before all of them.
+fn Need.with_first(self, first: Appliance) -> Need {
+  Need {
+    running: @running + first.running,
+    reserved: @reserved + reserved(first),
+    surge: max(
+      Load(first.starting),
+      max(@surge, @reserved + added_by_hand(first)) + reserved(first),
+    ),
+  }
+}
+
+// For each step of the order, the need of the appliances after it that must stay on.
+fn staying_after(order: [Appliance]) -> List<Need> {
+  var needs = List.filled(order.size, Need {}), need = Need {}
+  for at, appliance in reverse order {
+    needs[at] = need
+    if appliance.must_stay_on { need = need.with_first(appliance) }
+  }
+
+  needs
+}
+
+// Goes through the order, and keeps each appliance that still fits. There's always room left for
+// what must stay on, so that fits in its turn. Another choice might unplug fewer, so this is for a
+// truck that's too large to search.
 fn keep_what_fits(order: [Appliance], generator: Generator) -> Split {
   proved require releases_most_first(order)
   claim is_permutation(result.kept + result.unplugged, order)
   claim is_safe(result.kept, generator)
   claim none_could_stay(result.unplugged, result.kept, generator)
 
+  later = staying_after(order)
   var kept = List<Appliance>(), unplugged = List<Appliance>()
   var continuous_spare: Load = generator.continuous, surge_spare: Load = generator.surge
   var most_by_hand = 0
@@ -156,9 +185,11 @@ fn keep_what_fits(order: [Appliance], generator: Generator) -> Split {
     proof still_sorted(order, at, kept)
     proof last_fits(kept, appliance, most_by_hand, generator)
 
-    // It has to start, and then leave room for the marked ones that are kept to restart.
-    surge_needed = max(Load(appliance.starting), Load(reserved(appliance)) + most_by_hand)
-    if appliance.running <= continuous_spare and surge_needed <= surge_spare {
+    // It has to start, as does what must stay on after it. Then they have to leave room for the
+    // marked ones that are kept to restart.
+    need = later[at].with_first(appliance)
+    surge_needed = max(need.surge, need.reserved + most_by_hand)
+    if need.running <= continuous_spare and surge_needed <= surge_spare {
       prove every each in unplugged { is_impossible(kept + [appliance] + [each], generator) } by {
         more_never_helps(kept + [each], appliance, kept + [appliance] + [each], generator)
       }

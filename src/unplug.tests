@@ -1,6 +1,7 @@
 import ./model
 import ./planner { best_plan }
-import ./samples { compressor, generator, marked, plain }
+import ./samples { compressor, generator, marked, plain, staying }
+import ./truck { Truck }
 
 test "unplugging something that goes on after the overload doesn't help" {
   limits = generator(1000, 1000)
@@ -30,8 +31,7 @@ test "one appliance is enough just when some order works without it" (small: mod
   }
 }
 
-test "what's kept works, and nothing is unplugged needlessly" (small: model.SmallTruck) {
-  truck = small.truck()
+fn expect_keeps_what_fits(truck: Truck) {
   split = keep_what_fits(best_plan(truck.appliances, truck.generator).order, truck.generator)
 
   expect split.unplugged == model.left_over(truck)
@@ -39,6 +39,39 @@ test "what's kept works, and nothing is unplugged needlessly" (small: model.Smal
   for each in split.unplugged {
     expect not model.some_order_works(split.kept + [each], truck.generator)
   }
+}
+
+test "what's kept works, and nothing is unplugged needlessly" (small: model.SmallTruck) {
+  expect_keeps_what_fits(small.truck())
+}
+
+// The limits start from the least that what must stay on needs, which drawn ones seldom are.
+test "what must stay on is kept first" (drawn: model.StayingTruck) {
+  appliances = drawn.truck().appliances
+  needed = appliances.filter(each => each.must_stay_on)
+  running = needed.sum(each => each.running)
+  peak = model.lowest_peak(needed)
+  for room in [0, 1, 3, 6] {
+    expect_keeps_what_fits(Truck { generator: generator(running + room, peak + room), appliances })
+    expect_keeps_what_fits(Truck { generator: generator(peak + room, peak + room), appliances })
+  }
+}
+
+test "what must stay on is left room to start after the others, and to restart" {
+  (first, last, least_surge) = each(
+    (plain("fan", 2, 8), plain("pump", 1, 7), 9),
+    (plain("fan", 2, 8), marked("mixer", 1, 7), 9),
+    (marked("fan", 2, 8), compressor("fridge", 1, 3), 11),
+  )
+  order = [first, staying(last)]
+  expect keep_what_fits(order, generator(3, least_surge)).unplugged.is_empty()
+  expect keep_what_fits(order, generator(3, least_surge - 1)).unplugged == [first]
+}
+
+test "a need too large for an Int is exact" {
+  most = Int.max_value()
+  order = [marked("a", 0, most), plain("b", most, most), staying(compressor("c", most, most))]
+  expect keep_what_fits(order, generator(most, most)).unplugged == order[..2]
 }
 
 // Appliances that draw nothing fill the truck, and never have to go.
@@ -54,6 +87,17 @@ test "the list is searched for with 20 appliances, and not with 21" {
   (count, expected) = each((20, "oven c"), (21, "fridge a b c"))
   idle = List.filled_by(count - aboard.size, at => plain("idle {at}", 0, 0))
   listed = each(aboard + idle, idle + aboard)
+
+  :all(split) = advise(best_plan(listed, limits), listed, limits) else panic("one isn't enough")
+  expect split.unplugged.map(each => each.name).join(" ") == expected
+}
+
+test "what must stay on counts toward the 20" {
+  limits = generator(4, 5)
+  aboard = [plain("oven", 3, 4)] + List.filled_by(4, at => plain("lamp{at}", 1, 1))
+  (count, expected) = each((20, "oven lamp3"), (21, "lamp0 lamp1 lamp2 lamp3"))
+  idle = List.filled_by(count - aboard.size - 1, at => staying(plain("idle {at}", 0, 0)))
+  listed = aboard + idle + [staying(compressor("fridge", 1, 1))]
 
   :all(split) = advise(best_plan(listed, limits), listed, limits) else panic("one isn't enough")
   expect split.unplugged.map(each => each.name).join(" ") == expected
