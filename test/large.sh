@@ -5,11 +5,11 @@ set -eu
 
 # Writes a truck that needs exactly 300,000 W continuous and 400,000 W of surge, with the given
 # limits. The compressors are listed first, and there the motors' starts would overload it. A third
-# argument ends each motor's line.
+# argument ends each motor's line, and a fourth each fridge's.
 write_truck() {
-  awk -v continuous="$1" -v surge="$2" -v mark="${3-}" 'BEGIN {
+  awk -v continuous="$1" -v surge="$2" -v mark="${3-}" -v stay="${4-}" 'BEGIN {
     print "Generator: continuous " continuous ", surge " surge
-    for (i = 1; i <= 100000; i++) print "Fridge " i ": running 2, starting 3, compressor"
+    for (i = 1; i <= 100000; i++) print "Fridge " i ": running 2, starting 3, compressor" stay
     for (i = 1; i <= 100000; i++) print "Motor " i ": running 1, starting " i ", no compressor" mark
   }' > truck.txt
 }
@@ -64,6 +64,25 @@ expect_exit 1
 expect_lines 33333 '^  Fridge '
 expect_lines 0 '^  Motor '
 
+# The fridges must stay on, and come after nearly every motor in the order.
+write_truck 250000 400000 '' ', must stay on'
+expect_exit 1
+expect_lines 1 'just one of the others'
+expect_lines 0 '^  Fridge '
+expect_lines 50000 '^  Motor '
+expect_lines 1 '^  Motor 50000 '
+
+write_truck 300000 399999 '' ', must stay on'
+expect_exit 1
+expect_lines 1 'any ONE'
+expect_lines 0 '^  Fridge '
+expect_lines 100000 '^  Motor '
+
+write_truck 199999 400000 '' ', must stay on'
+expect_exit 1
+expect_lines 1 '^By itself'
+expect_lines 0 '^  '
+
 # Half have to go, which leaves the most lists to choose from.
 awk 'BEGIN {
   name = "x"
@@ -75,3 +94,10 @@ awk 'BEGIN {
 expect_exit 1
 expect_lines 10 '^  Heater '
 expect_lines 0 '^  Fridge '
+
+# Most lists are passed over once the heaters must stay on.
+sed '/^Heater/s/$/, must stay on/' truck.txt > staying.txt
+mv staying.txt truck.txt
+expect_exit 1
+expect_lines 0 '^  Heater '
+expect_lines 10 '^  Fridge '
