@@ -3,6 +3,13 @@
 import ./safety { is_safe }
 import ./truck { Appliance, Generator }
 
+pub spec fn staying_in(list: [Appliance]) -> [Appliance] { list.filter(each => each.must_stay_on) }
+
+// Whether the owner may be told to unplug all of these.
+pub spec fn may_go(list: [Appliance]) -> Bool {
+  every each in list { not each.must_stay_on }
+}
+
 pub spec fn compressors_in(list: [Appliance]) -> Int { list.count(each => each.has_compressor) }
 
 // Whether `list` has fewer appliances than `other`, or as many with fewer compressors.
@@ -11,7 +18,7 @@ pub spec fn is_lighter(list: [Appliance], other: [Appliance]) -> Bool {
     or (list.size == other.size and compressors_in(list) < compressors_in(other))
 }
 
-// Whether no lighter list than `unplugged` leaves the rest safe, in any order.
+// Whether no lighter list that may go leaves the rest safe, in any order.
 pub spec fn is_lightest(
   unplugged: [Appliance],
   appliances: [Appliance],
@@ -19,7 +26,7 @@ pub spec fn is_lightest(
 ) -> Bool {
   every kept: [Appliance] {
     every other: [Appliance] {
-      if is_permutation(kept + other, appliances) and is_safe(kept, generator) {
+      if is_permutation(kept + other, appliances) and may_go(other) and is_safe(kept, generator) {
         not is_lighter(other, unplugged)
       }
     }
@@ -33,11 +40,11 @@ pub spec fn keeps_earlier(list: [Appliance], other: [Appliance], file: [Applianc
   other.has(file[at])
 }
 
-// Whether `unplugged` wins each tie with a list that leaves the rest safe, in any order.
+// Whether `unplugged` wins each tie with a list that may go and leaves the rest safe, in any order.
 pub spec fn wins_ties(unplugged: [Appliance], file: [Appliance], generator: Generator) -> Bool {
   every kept: [Appliance] {
     every other: [Appliance] {
-      if is_permutation(kept + other, file) and is_safe(kept, generator) {
+      if is_permutation(kept + other, file) and may_go(other) and is_safe(kept, generator) {
         is_lighter(unplugged, other) or keeps_earlier(unplugged, other, file)
       }
     }

@@ -3,8 +3,10 @@ import ./planner {
   added_by_hand, is_most_by_hand, last_fits, released, releases_most_first, reserved,
   sorted_order_decides,
 }
-import ./preference { compressors_in, is_lighter, is_lightest, keeps_earlier, wins_ties }
-import ./safety { is_safe, restart_load, running_load }
+import ./preference {
+  compressors_in, is_lighter, is_lightest, keeps_earlier, may_go, staying_in, wins_ties,
+}
+import ./safety { is_impossible, is_safe, restart_load, running_load }
 import ./truck { Appliance, Generator, Load }
 import ./unplug { Split }
 
@@ -23,6 +25,8 @@ fn unplugs(choice: Int, bit: Bit) -> Bool { ((choice >> bit) & 1) == 1 }
 // Both lists are in the best order. `appliances` has to be in the file's order.
 pub fn unplug_fewest(appliances: [Appliance], generator: Generator) -> Split {
   proved require appliances.size <= max_appliances
+  proved require not is_impossible(staying_in(appliances), generator)
+  claim may_go(result.unplugged)
   claim is_permutation(result.kept + result.unplugged, appliances)
   claim is_safe(result.kept, generator)
   claim is_lightest(result.unplugged, appliances, generator)
@@ -40,6 +44,7 @@ pub fn unplug_fewest(appliances: [Appliance], generator: Generator) -> Split {
   proof choice_splits(order, best)
   proof best_is_lightest(numbered, order, best, generator)
   proof best_wins_ties(numbered, order, best, generator)
+  proof lightest_may_go(kept_by(order, best), unplugged_by(order, best), appliances, generator)
   split_by(order, best)
 }
 
@@ -58,6 +63,7 @@ fn best_choice(order: [Candidate], generator: Generator) -> Int {
   claim 0 <= result < 1 << order.size
   claim is_safe(kept_by(order, result), generator)
   claim beats_all(order, result, generator)
+  claim may_go(unplugged_by(order, result)) or kept_by(order, result).size == 0
 
   // Unplugging everything always works, so that's the choice to beat. If anything must stay on,
   // unplugging just the others beats it.
@@ -72,6 +78,7 @@ fn best_choice(order: [Candidate], generator: Generator) -> Int {
   for choice in 0..everything {
     invariant 0 <= best <= everything and is_cost(least, order, best)
     invariant is_safe(kept_by(order, best), generator)
+    invariant best == everything or may_go(unplugged_by(order, best))
     invariant beats(order, best, everything, generator)
     invariant every tried in 0..choice { beats(order, best, tried, generator) }
 
@@ -86,6 +93,8 @@ fn best_choice(order: [Candidate], generator: Generator) -> Int {
 }
 
 fn is_allowed(order: [Candidate], choice: Int) -> Bool {
+  claim result == may_go(unplugged_by(order, choice))
+
   not order.any(each => each.appliance.must_stay_on and unplugs(choice, each.bit))
 }
 

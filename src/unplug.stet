@@ -1,14 +1,14 @@
 // Works out what the owner can unplug to make an overloaded truck safe.
 import ./planner {
-  Plan, added_by_hand, has_true_figures, is_most_by_hand, last_fits, measure, releases_most_first,
+  Plan, added_by_hand, has_true_figures, is_most_by_hand, measure, released, releases_most_first,
   reserved, sorted_order_decides, still_sorted,
 }
-import ./preference { is_lighter, is_lightest, wins_ties }
+import ./preference { is_lighter, is_lightest, may_go, staying_in, wins_ties }
 import ./safety {
   day_within, hand_restart_load, is_impossible, is_safe, restart_load, running_load, starting_load,
   surges_within,
 }
-import ./search
+import ./search { start_is_safe }
 import ./truck { Appliance, Generator, Load }
 
 part proofs/unplug
@@ -23,11 +23,21 @@ pub fn advise(plan: Plan, listed: [Appliance], generator: Generator) -> Advice {
   proved require is_permutation(plan.order, listed)
   claim never panics
 
-  // "Unplugging just one appliance isn't enough" is said exactly when it's true of every order.
-  claim (result is :all(_))
-    == every at in 0..plan.order.size { is_impossible(plan.order.without(at), generator) }
+  // The owner is never told to unplug what must stay on.
+  claim if result is :any_one(choices) { may_go(choices) }
+  claim if result is :all(split) { may_go(split.unplugged) }
 
-  // Each choice is enough, and each appliance that's enough is a choice.
+  // There's no list exactly when what must stay on has no safe order. Then no list would work.
+  claim (result is :no_list) == is_impossible(staying_in(listed), generator)
+  claim if result is :no_list { no_list_works(listed, generator) }
+
+  // Otherwise, "Unplugging just one isn't enough" is said exactly when it's true of every order.
+  claim (result is :all(_))
+    == (result is not :no_list and every at in 0..plan.order.size {
+      plan.order[at].must_stay_on or is_impossible(plan.order.without(at), generator)
+    })
+
+  // Each choice is enough, and each of the others that's enough is a choice.
   claim if result is :any_one(choices) {
     every choice in choices {
       any at in 0..plan.order.size {
@@ -38,7 +48,9 @@ pub fn advise(plan: Plan, listed: [Appliance], generator: Generator) -> Advice {
 
   claim if result is :any_one(choices) {
     every at in 0..plan.order.size {
-      choices.has(plan.order[at]) or is_impossible(plan.order.without(at), generator)
+      plan.order[at].must_stay_on
+        or choices.has(plan.order[at])
+        or is_impossible(plan.order.without(at), generator)
     }
   }
 
@@ -61,7 +73,11 @@ pub fn advise(plan: Plan, listed: [Appliance], generator: Generator) -> Advice {
   }
 
   staying = plan.order.filter(each => each.must_stay_on)
-  if not measure(staying, generator).is_safe() { return :no_list }
+  proof staying_decides(plan.order, listed, generator)
+  if not measure(staying, generator).is_safe() {
+    proof others_cannot_help(listed, generator)
+    return :no_list
+  }
 
   is_enough = is_enough_alone(plan, generator)
   prove every at in 0..plan.order.size {
@@ -127,6 +143,14 @@ spec fn none_could_stay(unplugged: [Appliance], kept: [Appliance], generator: Ge
   every each in unplugged { is_impossible(kept + [each], generator) }
 }
 
+spec fn no_list_works(appliances: [Appliance], generator: Generator) -> Bool {
+  every kept: [Appliance] {
+    every list: [Appliance] {
+      if is_permutation(kept + list, appliances) and may_go(list) { not is_safe(kept, generator) }
+    }
+  }
+}
+
 // What some appliances take from the generator, if they're switched on in turn. `surge` is their
 // highest load, at a step or at a marked restart.
 data Need { running: Load = 0, reserved: Load = 0, surge: Load = 0 }
@@ -145,8 +169,16 @@ fn Need.with_first(self, first: Appliance) -> Need {
 
 // For each step of the order, the need of the appliances after it that must stay on.
 fn staying_after(order: [Appliance]) -> List<Need> {
+  claim result.size == order.size
+  claim every at in 0..order.size { is_need(result[at], staying_in(order[at + 1..])) }
+
   var needs = List.filled(order.size, Need {}), need = Need {}
   for at, appliance in reverse order {
+    invariant needs.size == order.size and is_need(need, staying_in(order[at..]))
+    invariant every done in at..order.size { is_need(needs[done], staying_in(order[done + 1..])) }
+
+    proof staying_from(order, at)
+    proof need_grows(need, appliance, staying_in(order[at + 1..]))
     needs[at] = need
     if appliance.must_stay_on { need = need.with_first(appliance) }
   }
@@ -158,7 +190,8 @@ fn staying_after(order: [Appliance]) -> List<Need> {
 // what must stay on, so that fits in its turn. Another choice might unplug fewer, so this is for a
 // truck that's too large to search.
 fn keep_what_fits(order: [Appliance], generator: Generator) -> Split {
-  proved require releases_most_first(order)
+  proved require releases_most_first(order), is_safe(staying_in(order), generator)
+  claim may_go(result.unplugged)
   claim is_permutation(result.kept + result.unplugged, order)
   claim is_safe(result.kept, generator)
   claim none_could_stay(result.unplugged, result.kept, generator)
@@ -171,35 +204,44 @@ fn keep_what_fits(order: [Appliance], generator: Generator) -> Split {
     invariant is_permutation(kept + unplugged, order[..at])
     invariant continuous_spare == generator.continuous - running_load(kept)
     invariant surge_spare == generator.surge - restart_load(kept)
-    invariant none_could_stay(unplugged, kept, generator)
+    invariant may_go(unplugged)
+    invariant none_could_stay(unplugged, kept + staying_in(order[at..]), generator)
 
     // A marked appliance that's unplugged needs no room to restart.
     invariant is_most_by_hand(most_by_hand, kept)
 
-    // An appliance is only kept if it fits, so what's kept is safe all along.
-    invariant is_safe(kept, generator)
+    // An appliance is only kept if it fits, so what's kept is safe all along, along with the rest
+    // of what must stay on.
+    invariant is_safe(kept + staying_in(order[at..]), generator)
 
-    // What's kept is sorted. So an appliance that doesn't fit last fits nowhere.
+    // What's kept is sorted. So an appliance that doesn't fit in its turn fits nowhere.
     invariant releases_most_first(kept)
 
     proof still_sorted(order, at, kept)
-    proof last_fits(kept, appliance, most_by_hand, generator)
+    spec staying = staying_in(order[at + 1..])
+    proof staying_from(order, at)
+    proof need_grows(later[at], appliance, staying)
+    proof start_is_safe(kept, staying_in(order[at..]), generator)
 
     // It has to start, as does what must stay on after it. Then they have to leave room for the
     // marked ones that are kept to restart.
     need = later[at].with_first(appliance)
+    proof need_fits(kept, [appliance] + staying, need, most_by_hand, generator)
     surge_needed = max(need.surge, need.reserved + most_by_hand)
     if need.running <= continuous_spare and surge_needed <= surge_spare {
-      prove every each in unplugged { is_impossible(kept + [appliance] + [each], generator) } by {
-        more_never_helps(kept + [each], appliance, kept + [appliance] + [each], generator)
-      }
-
+      prove kept + [appliance] + staying == kept + ([appliance] + staying)
+      proof still_none_could_stay(unplugged, kept, appliance, staying, generator)
       kept.push(appliance)
       continuous_spare -= appliance.running
       surge_spare -= reserved(appliance)
       most_by_hand = max(most_by_hand, added_by_hand(appliance))
     } else {
-      proof sorted_order_decides(kept + [appliance], kept + [appliance], generator)
+      proof sorted_with_staying(order, at, kept)
+      proof sorted_order_decides(
+        kept + ([appliance] + staying),
+        kept + staying + [appliance],
+        generator,
+      )
       unplugged.push(appliance)
     }
   }

@@ -21,11 +21,13 @@ spec fn unplugged_by(candidates: [Candidate], choice: Int) -> [Appliance] {
 
 spec fn is_sorted(order: [Candidate]) -> Bool { releases_most_first(appliances_of(order)) }
 
-// Whether `best` is at least as good as `choice`, or that leaves too much plugged in.
+// Whether `best` is at least as good as `choice`, or that leaves too much plugged in, or unplugs
+// what must stay on.
 spec fn beats(order: [Candidate], best: Int, choice: Int, generator: Generator) -> Bool {
   ours = unplugged_by(order, best)
   other = unplugged_by(order, choice)
   not is_safe(kept_by(order, choice), generator)
+    or not may_go(other)
     or is_lighter(ours, other)
     or (not is_lighter(other, ours) and best <= choice)
 }
@@ -147,7 +149,9 @@ proof fn best_is_lightest(
 
   prove every kept: [Appliance] {
     every other: [Appliance] {
-      if is_permutation(kept + other, appliances_of(listed)) and is_safe(kept, generator) {
+      if is_permutation(kept + other, appliances_of(listed))
+          and may_go(other)
+          and is_safe(kept, generator) {
         not is_lighter(other, unplugged_by(order, best))
       }
     }
@@ -157,13 +161,37 @@ proof fn best_is_lightest(
   }
 }
 
+// Unplugging just the others works. So if the lightest list has everything, nothing must stay on.
+proof fn lightest_may_go(
+  kept: [Appliance],
+  unplugged: [Appliance],
+  appliances: [Appliance],
+  generator: Generator,
+) {
+  require is_permutation(kept + unplugged, appliances), may_go(unplugged) or kept.size == 0
+  require is_lightest(unplugged, appliances, generator)
+  require not is_impossible(staying_in(appliances), generator)
+  claim may_go(unplugged)
+
+  others = appliances.filter(each => not each.must_stay_on)
+  permutation_partition(appliances, each => each.must_stay_on, each => not each.must_stay_on)
+  prove every order: [Appliance] {
+    if is_permutation(order, staying_in(appliances)) and is_safe(order, generator) {
+      may_go(unplugged)
+    }
+  } by {
+    prove is_permutation(order + others, appliances)
+    prove not is_lighter(others, unplugged)
+  }
+}
+
 spec fn is_cost(figures: (Int, Int, Int), order: [Candidate], choice: Int) -> Bool {
   list = unplugged_by(order, choice)
   figures.0 == list.size and figures.1 == compressors_in(list) and figures.2 == choice
 }
 
 // An order that has overloaded the generator can't be saved by what comes later.
-proof fn start_is_safe(start: [Appliance], rest: [Appliance], generator: Generator) {
+pub proof fn start_is_safe(start: [Appliance], rest: [Appliance], generator: Generator) {
   require is_safe(start + rest, generator)
   claim is_safe(start, generator)
 }
@@ -275,7 +303,9 @@ proof fn best_wins_ties(listed: [Candidate], order: [Candidate], best: Int, gene
     list = unplugged_by(order, best)
     prove every kept: [Appliance] {
       every other: [Appliance] {
-        if is_permutation(kept + other, appliances_of(listed)) and is_safe(kept, generator) {
+        if is_permutation(kept + other, appliances_of(listed))
+            and may_go(other)
+            and is_safe(kept, generator) {
           is_lighter(list, other) or keeps_earlier(list, other, appliances_of(listed))
         }
       }

@@ -84,7 +84,7 @@ proof fn lightest_needs_each(
   generator: Generator,
 ) {
   require is_permutation(kept + unplugged, appliances)
-  require is_lightest(unplugged, appliances, generator)
+  require is_lightest(unplugged, appliances, generator), may_go(unplugged)
   claim none_could_stay(unplugged, kept, generator)
 
   prove every at in 0..unplugged.size {
@@ -93,5 +93,144 @@ proof fn lightest_needs_each(
     }
   } by {
     prove is_permutation(order + unplugged.without(at), appliances)
+    prove may_go(unplugged.without(at))
   }
+}
+
+// What must stay on is still sorted, so its order speaks for all of them.
+proof fn staying_decides(order: [Appliance], listed: [Appliance], generator: Generator) {
+  require releases_most_first(order), is_permutation(order, listed)
+  claim is_safe(staying_in(order), generator) != is_impossible(staying_in(listed), generator)
+
+  sorted_order_decides(staying_in(order), staying_in(listed), generator)
+}
+
+// Whatever else is unplugged, what must stay on is still among the rest.
+proof fn others_cannot_help(appliances: [Appliance], generator: Generator) {
+  require is_impossible(staying_in(appliances), generator)
+  claim no_list_works(appliances, generator)
+
+  prove every kept: [Appliance] {
+    every list: [Appliance] {
+      if is_permutation(kept + list, appliances) and may_go(list) { not is_safe(kept, generator) }
+    }
+  } by {
+    permutation_filter(kept + list, appliances, each => each.must_stay_on)
+    prove staying_in(kept + list) == staying_in(kept)
+    prove is_permutation(staying_in(kept), staying_in(appliances))
+    if is_safe(kept, generator) { staying_is_safe(kept, generator, kept.size) }
+  }
+}
+
+// A safe order is still safe with the others taken out of its first `count` steps.
+proof fn staying_is_safe(order: [Appliance], generator: Generator, count: Int) {
+  require is_safe(order, generator), 0 <= count <= order.size
+  require every at in count..order.size { order[at].must_stay_on }
+  claim is_safe(staying_in(order), generator)
+  decreases count
+
+  if count == 0 {
+    filter_all(order, each => each.must_stay_on)
+  } else if order[count - 1].must_stay_on {
+    staying_is_safe(order, generator, count - 1)
+  } else {
+    safe_without(order, generator, count - 1)
+    staying_is_safe(order.without(count - 1), generator, count - 1)
+    prove staying_in(order.without(count - 1)) == staying_in(order)
+  }
+}
+
+proof fn staying_from(order: [Appliance], at: Int) {
+  require 0 <= at < order.size
+
+  spec rest = staying_in(order[at + 1..])
+  claim staying_in(order[at..]) == if order[at].must_stay_on { [order[at]] + rest } else { rest }
+
+  prove order[at..] == [order[at]] + order[at + 1..]
+}
+
+// The last bound shows that a need is far too small to overflow a Load.
+spec fn is_need(need: Need, order: [Appliance]) -> Bool {
+  need.running == running_load(order)
+    and need.reserved == restart_load(order)
+    and surges_within(order, need.surge)
+    and not surges_within(order, need.surge - 1)
+    and 0 <= need.running <= need.reserved <= need.surge <= order.size * Int.max_value()
+}
+
+// Whatever goes first adds what it reserves to every later moment.
+proof fn surges_after(start: [Appliance], rest: [Appliance], limit: Int) {
+  claim surges_within(start + rest, limit)
+    == ((every step in 0..start.size { starting_load(start, step) <= limit })
+      and day_within(start, limit - restart_load(rest))
+      and surges_within(rest, limit - restart_load(start)))
+
+  prove every step in 0..start.size {
+    starting_load(start + rest, step) == starting_load(start, step)
+  }
+
+  prove every step in 0..rest.size {
+    starting_load(start + rest, start.size + step)
+      == restart_load(start) + starting_load(rest, step)
+  }
+
+  prove day_within(start + rest, limit)
+    == (day_within(start, limit - restart_load(rest))
+      and day_within(rest, limit - restart_load(start)))
+}
+
+proof fn need_grows(need: Need, first: Appliance, rest: [Appliance]) {
+  require is_need(need, rest), rest.size < 1 << 56
+  claim is_need(need.with_first(first), [first] + rest)
+
+  surges_after([first], rest, need.with_first(first).surge)
+  surges_after([first], rest, need.with_first(first).surge - 1)
+}
+
+// The rest fit after `start` if they can run, can start, and leave room for its marked restarts.
+proof fn need_fits(
+  start: [Appliance],
+  rest: [Appliance],
+  need: Need,
+  most_by_hand: Int,
+  generator: Generator,
+) {
+  require is_safe(start, generator), is_most_by_hand(most_by_hand, start), is_need(need, rest)
+  claim is_safe(start + rest, generator)
+    == (running_load(start) + need.running <= generator.continuous
+      and restart_load(start) + need.surge <= generator.surge
+      and restart_load(start) + need.reserved + most_by_hand <= generator.surge)
+
+  surges_after(start, rest, generator.surge)
+}
+
+proof fn still_none_could_stay(
+  unplugged: [Appliance],
+  kept: [Appliance],
+  added: Appliance,
+  staying: [Appliance],
+  generator: Generator,
+) {
+  claim if none_could_stay(unplugged, kept + staying, generator) {
+    none_could_stay(unplugged, kept + [added] + staying, generator)
+  }
+
+  if none_could_stay(unplugged, kept + staying, generator) {
+    prove every each in unplugged {
+      is_impossible(kept + [added] + staying + [each], generator)
+    } by {
+      more_never_helps(kept + staying + [each], added, kept + [added] + staying + [each], generator)
+    }
+  }
+}
+
+// What's been kept, the next appliance and what must stay on after it are all in the best order.
+proof fn sorted_with_staying(order: [Appliance], at: Int, kept: [Appliance]) {
+  require releases_most_first(order), releases_most_first(kept), 0 <= at < order.size
+  require every each in kept { order[..at].has(each) }
+  claim releases_most_first(kept + ([order[at]] + staying_in(order[at + 1..])))
+
+  still_sorted(order, at, kept)
+  prove releases_most_first(staying_in(order[at + 1..]))
+  prove every each in staying_in(order[at + 1..]) { released(each) <= released(order[at]) }
 }
