@@ -39,6 +39,7 @@ pub fn added_by_hand(appliance: Appliance) -> Watts {
 fn best_order(appliances: [Appliance]) -> List<Appliance> {
   claim is_permutation(result, appliances)
   claim releases_most_first(result)
+  claim keeps_file_order(result, appliances)
 
   appliances.sorted_by(each => -released(each))
 }
@@ -121,6 +122,7 @@ pub fn best_plan(appliances: [Appliance], generator: Generator) -> Plan {
   claim result.is_safe() == is_safe(result.order, generator)
   claim result.is_safe() != is_impossible(appliances, generator)
   claim releases_most_first(result.order)
+  claim keeps_file_order(result.order, appliances)
   claim never panics
 
   order = best_order(appliances)
@@ -154,4 +156,17 @@ pub proof fn no_order_needs_less(
 
   plan = best_plan(appliances, generator)
   sorted_order_is_best(plan.order, other, surge)
+}
+
+// Saying what must stay on never changes the verdict, the order or any figure.
+pub proof fn staying_changes_no_plan(appliances: [Appliance], generator: Generator) {
+  spec plan = best_plan(appliances, generator)
+  spec without = best_plan(none_staying(appliances), generator)
+  claim without.is_safe() == plan.is_safe()
+  claim without.order == none_staying(plan.order)
+  claim without.steps == plan.steps
+  claim without.rest_of_day == plan.rest_of_day and without.least == plan.least
+
+  same_order(plan.order, without.order, appliances)
+  same_figures(plan, without, generator)
 }

@@ -126,3 +126,85 @@ pub proof fn last_fits(
       and restart_load(start) + last.starting <= generator.surge
       and restart_load(start) + reserved(last) + most_by_hand <= generator.surge)
 }
+
+// Whether appliances that release the same are in the file's order.
+pub spec fn keeps_file_order(order: [Appliance], file: [Appliance]) -> Bool {
+  keeps_ties(order, file, (a, b) => released(a) > released(b))
+}
+
+spec fn none_staying(appliances: [Appliance]) -> [Appliance] {
+  appliances.map(each => Appliance { ..each, must_stay_on: false })
+}
+
+// Whether `sources` has each step's place in the file, and those that tie haven't changed places.
+spec fn is_stable_move(order: [Appliance], file: [Appliance], sources: [Int]) -> Bool {
+  is_gathered(order, file, sources) and every later in 0..order.size {
+    every earlier in 0..later {
+      sources[earlier] < sources[later] or released(order[earlier]) != released(order[later])
+    }
+  }
+}
+
+// Only one order is sorted and keeps ties as they were, and neither test looks at what must stay
+// on.
+proof fn same_order(order: [Appliance], other: [Appliance], file: [Appliance]) {
+  require releases_most_first(order), keeps_file_order(order, file)
+  require releases_most_first(other), keeps_file_order(other, none_staying(file))
+  claim other == none_staying(order)
+
+  prove any sources: [Int] { is_stable_move(order, file, sources) }
+  prove every sources: [Int] {
+    if is_stable_move(order, file, sources) {
+      keeps_file_order(none_staying(order), none_staying(file))
+    }
+  } by {
+    keeps_ties_by_indexes(
+      none_staying(order),
+      none_staying(file),
+      sources,
+      (a, b) => released(a) > released(b),
+    )
+  }
+
+  stable_sorts_agree(
+    other,
+    none_staying(order),
+    none_staying(file),
+    (a, b) => released(a) > released(b),
+  )
+}
+
+proof fn same_loads(order: [Appliance]) {
+  claim running_load(none_staying(order)) == running_load(order)
+  claim restart_load(none_staying(order)) == restart_load(order)
+}
+
+proof fn same_peaks(order: [Appliance], limit: Int) {
+  claim day_within(none_staying(order), limit) == day_within(order, limit)
+  claim surges_within(none_staying(order), limit) == surges_within(order, limit)
+
+  same_loads(order)
+  prove every step in 0..order.size {
+    starting_load(none_staying(order), step) == starting_load(order, step)
+  } by {
+    same_loads(order[..step])
+  }
+}
+
+proof fn same_figures(plan: Plan, other: Plan, generator: Generator) {
+  require has_true_figures(plan, generator), has_true_figures(other, generator)
+  require other.order == none_staying(plan.order)
+  claim other.steps == plan.steps
+  claim other.rest_of_day == plan.rest_of_day and other.least == plan.least
+
+  same_loads(plan.order)
+  prove every step in 0..plan.order.size { other.steps[step] == plan.steps[step] } by {
+    same_loads(plan.order[..step])
+    same_loads(plan.order[..step + 1])
+  }
+
+  same_peaks(plan.order, generator.surge - plan.rest_of_day.surge)
+  same_peaks(plan.order, generator.surge - other.rest_of_day.surge)
+  same_peaks(plan.order, generator.surge - plan.least.surge)
+  same_peaks(plan.order, generator.surge - other.least.surge)
+}
