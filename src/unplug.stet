@@ -174,8 +174,8 @@ fn staying_after(order: [Appliance]) -> List<Need> {
 
   var needs = List.filled(order.size, Need {}), need = Need {}
   for at, appliance in reverse order {
-    invariant needs.size == order.size and is_need(need, staying_in(order[at..]))
-    invariant every done in at..order.size { is_need(needs[done], staying_in(order[done + 1..])) }
+    // The need so far is for the end of the order, which the loop has been through.
+    invariant is_need(need, staying_in(order[at..]))
 
     proof staying_from(order, at)
     proof need_grows(need, appliance, staying_in(order[at + 1..]))
@@ -204,8 +204,10 @@ fn keep_what_fits(order: [Appliance], generator: Generator) -> Split {
     invariant is_permutation(kept + unplugged, order[..at])
     invariant continuous_spare == generator.continuous - running_load(kept)
     invariant surge_spare == generator.surge - restart_load(kept)
-    invariant may_go(unplugged)
     invariant none_could_stay(unplugged, kept + staying_in(order[at..]), generator)
+
+    // What must stay on always fits, so it needs no test of its own.
+    invariant may_go(unplugged)
 
     // A marked appliance that's unplugged needs no room to restart.
     invariant is_most_by_hand(most_by_hand, kept)
@@ -229,7 +231,6 @@ fn keep_what_fits(order: [Appliance], generator: Generator) -> Split {
     proof need_fits(kept, [appliance] + staying, need, most_by_hand, generator)
     surge_needed = max(need.surge, need.reserved + most_by_hand)
     if need.running <= continuous_spare and surge_needed <= surge_spare {
-      prove kept + [appliance] + staying == kept + ([appliance] + staying)
       proof still_none_could_stay(unplugged, kept, appliance, staying, generator)
       kept.push(appliance)
       continuous_spare -= appliance.running

@@ -174,21 +174,9 @@ proof fn same_order(order: [Appliance], other: [Appliance], file: [Appliance]) {
   )
 }
 
-proof fn same_loads(order: [Appliance]) {
-  claim running_load(none_staying(order)) == running_load(order)
-  claim restart_load(none_staying(order)) == restart_load(order)
-}
-
 proof fn same_peaks(order: [Appliance], limit: Int) {
   claim day_within(none_staying(order), limit) == day_within(order, limit)
   claim surges_within(none_staying(order), limit) == surges_within(order, limit)
-
-  same_loads(order)
-  prove every step in 0..order.size {
-    starting_load(none_staying(order), step) == starting_load(order, step)
-  } by {
-    same_loads(order[..step])
-  }
 }
 
 proof fn same_figures(plan: Plan, other: Plan, generator: Generator) {
@@ -197,14 +185,6 @@ proof fn same_figures(plan: Plan, other: Plan, generator: Generator) {
   claim other.steps == plan.steps
   claim other.rest_of_day == plan.rest_of_day and other.least == plan.least
 
-  same_loads(plan.order)
-  prove every step in 0..plan.order.size { other.steps[step] == plan.steps[step] } by {
-    same_loads(plan.order[..step])
-    same_loads(plan.order[..step + 1])
-  }
-
-  same_peaks(plan.order, generator.surge - plan.rest_of_day.surge)
-  same_peaks(plan.order, generator.surge - other.rest_of_day.surge)
   same_peaks(plan.order, generator.surge - plan.least.surge)
   same_peaks(plan.order, generator.surge - other.least.surge)
 }

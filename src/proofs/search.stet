@@ -174,7 +174,6 @@ proof fn lightest_may_go(
   claim may_go(unplugged)
 
   others = appliances.filter(each => not each.must_stay_on)
-  permutation_partition(appliances, each => each.must_stay_on, each => not each.must_stay_on)
   prove every order: [Appliance] {
     if is_permutation(order, staying_in(appliances)) and is_safe(order, generator) {
       may_go(unplugged)

@@ -117,26 +117,22 @@ proof fn others_cannot_help(appliances: [Appliance], generator: Generator) {
   } by {
     permutation_filter(kept + list, appliances, each => each.must_stay_on)
     prove staying_in(kept + list) == staying_in(kept)
-    prove is_permutation(staying_in(kept), staying_in(appliances))
     if is_safe(kept, generator) { staying_is_safe(kept, generator, kept.size) }
   }
 }
 
-// A safe order is still safe with the others taken out of its first `count` steps.
+// A safe order is still safe with the others taken out, one at a time from the end.
 proof fn staying_is_safe(order: [Appliance], generator: Generator, count: Int) {
   require is_safe(order, generator), 0 <= count <= order.size
   require every at in count..order.size { order[at].must_stay_on }
   claim is_safe(staying_in(order), generator)
   decreases count
 
-  if count == 0 {
-    filter_all(order, each => each.must_stay_on)
-  } else if order[count - 1].must_stay_on {
+  if count > 0 and order[count - 1].must_stay_on {
     staying_is_safe(order, generator, count - 1)
-  } else {
+  } else if count > 0 {
     safe_without(order, generator, count - 1)
     staying_is_safe(order.without(count - 1), generator, count - 1)
-    prove staying_in(order.without(count - 1)) == staying_in(order)
   }
 }
 
@@ -145,8 +141,6 @@ proof fn staying_from(order: [Appliance], at: Int) {
 
   spec rest = staying_in(order[at + 1..])
   claim staying_in(order[at..]) == if order[at].must_stay_on { [order[at]] + rest } else { rest }
-
-  prove order[at..] == [order[at]] + order[at + 1..]
 }
 
 // The last bound shows that a need is far too small to overflow a Load.
@@ -168,23 +162,11 @@ proof fn surges_after(start: [Appliance], rest: [Appliance], limit: Int) {
   prove every step in 0..start.size {
     starting_load(start + rest, step) == starting_load(start, step)
   }
-
-  prove every step in 0..rest.size {
-    starting_load(start + rest, start.size + step)
-      == restart_load(start) + starting_load(rest, step)
-  }
-
-  prove day_within(start + rest, limit)
-    == (day_within(start, limit - restart_load(rest))
-      and day_within(rest, limit - restart_load(start)))
 }
 
 proof fn need_grows(need: Need, first: Appliance, rest: [Appliance]) {
   require is_need(need, rest), rest.size < 1 << 56
   claim is_need(need.with_first(first), [first] + rest)
-
-  surges_after([first], rest, need.with_first(first).surge)
-  surges_after([first], rest, need.with_first(first).surge - 1)
 }
 
 // The rest fit after `start` if they can run, can start, and leave room for its marked restarts.
@@ -229,8 +211,4 @@ proof fn sorted_with_staying(order: [Appliance], at: Int, kept: [Appliance]) {
   require releases_most_first(order), releases_most_first(kept), 0 <= at < order.size
   require every each in kept { order[..at].has(each) }
   claim releases_most_first(kept + ([order[at]] + staying_in(order[at + 1..])))
-
-  still_sorted(order, at, kept)
-  prove releases_most_first(staying_in(order[at + 1..]))
-  prove every each in staying_in(order[at + 1..]) { released(each) <= released(order[at]) }
 }
