@@ -26,6 +26,8 @@ The file lists the generator and each appliance, in whole watts:
   that restarts by itself is still a `compressor`.
 - Add `, restarted by hand` after `no compressor` to mark an appliance that you start again during
   the day. See "Starting an appliance again" below.
+- End any appliance's line with `, must stay on` if you can't unplug it. See "What must stay on"
+  below.
 - Give each appliance its own name. To leave one out, begin its line with `#` and a space. The
   tool reminds you of each such line on standard error, in case it's an accident.
 - A `#` straight before a digit doesn't leave a line out: `#2 fryer` is a name, and is counted. A
@@ -93,23 +95,48 @@ nothing off, and the steps are the last ones of the order, as few as will do. So
 exhaust fan, switch off the griddle and the lights, start the fan, and then switch on the griddle and
 the lights again, letting each one settle. An appliance that isn't listed needs nothing switched off.
 
+## What must stay on
+
+Say so in the last field of the line:
+
+    Fridge: running 400, starting 1200, compressor, must stay on
+    Mixer: running 700, starting 1400, no compressor, restarted by hand, must stay on
+
+You're never told to unplug such an appliance. With `surge 5000`, and a fridge and a freezer that
+must stay on, the taco truck's refusal ends:
+
+    What must stay on isn't offered below.
+    Unplug any ONE of these, and check again for the order:
+
+      Appliance  Running  Starting
+      Griddle     1800 W    1800 W
+
+If what must stay on overloads the generator even with nothing else on, there's no list:
+
+    What must stay on isn't offered below.
+    By itself it's too much for the generator, so unplugging other things can't help.
+
+The field never changes the verdict, the order or any figure. A SAFE answer's warning may still have
+you switch such an appliance off for a moment.
+
 ## How it chooses
 
 A compressor may restart at any time, so its starting watts stay reserved once it's on. Any other
 appliance gives back its extra starting watts when it settles. Those that give back the most go
 first, while there's the most room. That takes one sort, and no search.
 
-If unplugging one appliance isn't enough, it names several. For a truck of up to 20 appliances, it
-tries every list that leaves the rest safe, and picks:
+What must stay on is never on a list to unplug. If unplugging one of the others isn't enough, it names
+several. For a truck of up to 20 appliances in all, it tries every list of the others that leaves the
+rest safe, and picks:
 
 1. The fewest appliances.
 2. Of those lists, the fewest compressors.
 3. Of those, the one that keeps what comes earlier in your file. Of two lists, it takes the one that
    keeps the first appliance on which they differ.
 
-For more than 20 appliances, it goes through the best order, and keeps each one that still fits in
-its turn, with room for the marked ones that are kept to restart. That list works too, but it may be
-much longer than it has to be.
+For more than 20 appliances, it keeps what must stay on first. Then it goes through the best order,
+and keeps each of the others that's safe together with all that's been kept, marked restarts
+included. That list works too, but it may be much longer than it has to be.
 
 ## What's proved, and what's tested
 
@@ -128,14 +155,19 @@ src/safety.stet defines "safe", which includes restarting any one marked applian
 - If any order is safe, the planner's is.
 - Each figure for spare capacity, and each overload, is exact for the worst moment. For a numbered
   step, that's as its appliance starts. No other order has a smaller overload.
-- An appliance is listed as enough to unplug exactly when some order of the rest is safe.
-- Several are picked to unplug exactly when, whichever one appliance is left out, no order of the
-  rest is safe.
+- Saying what must stay on changes neither the verdict, the order, any figure for spare capacity nor
+  the overloads in a refusal.
+- An appliance that must stay on is never on either list of what to unplug.
+- There's no list exactly when no order of what must stay on is safe. Then no list of the others
+  would work.
+- Any other appliance is listed as enough to unplug exactly when some order of the rest is safe.
+- Several are picked to unplug exactly when what must stay on has a safe order and, whichever one of
+  the others is left out, no order of the rest is safe.
 - When several are picked to unplug, the rest are safe, and with any one of them put back, no order
   is.
-- With up to 20 appliances, no shorter list would do, and nor would one as short with fewer
-  compressors. Any tie that's left keeps what comes earlier in the file, given that no name is
-  repeated.
+- With up to 20 appliances in all, no shorter list of the others would do, and nor would one as short
+  with fewer compressors. Any tie that's left keeps what comes earlier in the file, given that no name
+  is repeated.
 
 These are proved of the command, for any file:
 
@@ -148,9 +180,9 @@ These are proved of the command, for any file:
 
 These are only tested:
 
-- Making sense of one line: its name, watts and mark, and whether it's a comment or has a mistake.
-  The tests replace and delete each byte of a small file, run lines of each kind together, cross them
-  out, and retype them with odd spaces and invisible characters.
+- Making sense of one line: its name, watts and mark, whether it must stay on, and whether it's a
+  comment or has a mistake. The tests replace and delete each byte of a small file, run lines of each
+  kind together, cross them out, and retype them with odd spaces and invisible characters.
 - Accepting a file that has no mistake, refusing a repeated name or a second generator, and the
   reminder about a comment that has watts.
 - Turning the planner's answers into text, and printing it. That includes adding the warning to a
@@ -158,9 +190,10 @@ These are only tested:
   every word and figure is compared with a model that tries every order and every set of restarts.
   The tests then follow each warning in the model, or unplug what a refusal names and run the command
   again. How the columns line up is checked on a few fixed trucks.
-- That the program finishes in good time, on 200,000 appliances, even with half of them marked or
-  listed, and when it searches among 20.
+- That what's printed, warning included, is the same with and without `must stay on`, up to the advice.
+- That the program finishes in good time, on 200,000 appliances, even if half of them are marked, are
+  listed or must stay on, and when it searches among 20.
 - Which list a truck of more than 20 appliances gets, and the order in which a list is printed.
 
-A slip that leaves a valid file can't be noticed, such as 920 for 9200, a line or a mark that's
+A slip that leaves a valid file can't be noticed, such as 920 for 9200, a line or a field that's
 missing, or stray text that ends up in a name. So check that the order lists everything that's aboard.
