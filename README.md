@@ -140,36 +140,43 @@ included. That list works too, but it may be much longer than it has to be.
 
 ## What's proved, and what's tested
 
-These are proved of the planner's answers, for any generator and any list of appliances.
-src/safety.stet defines "safe", which includes restarting any one marked appliance.
+The rules below are proved for any generator and any list of appliances. They cover working out the
+answer. Reading each line of your file and wording the answer are only tested. They assume that you
+start one appliance at a time, and let it settle. src/safety.stet defines "safe", which includes
+restarting any one marked appliance.
 
-- An order that's called safe stays within both limits at every step and for the rest of the day,
-  whichever compressors are stopped, running or restarting.
-- It stays within the surge limit when a marked appliance is started again, whatever the compressors
-  do, so long as nothing else is being started by hand.
-- So it does when any other appliance is started again: either that one has no warning, or the steps
-  in its warning are switched off first, and then put back in order.
+The order:
+
+- An order that's called safe stays within the surge limit at every step and for the rest of the day,
+  whatever the compressors do. It stays within the continuous limit whenever nothing is starting.
+- Starting a marked appliance again stays within the surge limit too, whatever the compressors do.
+- So does starting an unmarked one again. If it has a warning, you have to switch off the steps shown
+  first, and then put them back in order.
 - The warnings are for exactly the unmarked appliances whose restart could exceed the surge limit, in
-  the order of their steps. Each overload is exact, and fewer of the last steps wouldn't do.
+  the order of their steps. Each "Over by" is exact, and switching off fewer of the last steps
+  wouldn't do.
 - The order has every appliance exactly once.
-- If any order is safe, the planner's is.
-- Each figure for spare capacity, and each overload, is exact for the worst moment. For a numbered
-  step, that's as its appliance starts. No other order has a smaller overload.
-- Saying what must stay on changes neither the verdict, the order, any figure for spare capacity nor
+- If any order is safe, the one that's chosen is.
+- Each figure for spare capacity is exact. For a numbered step, the surge spare is for the moment its
+  appliance starts. For the rest of the day, it allows for the compressors and the worst marked
+  restart, but not for an unmarked one.
+- Each overload in a refusal is exact, and no other order has a smaller one.
+- Saying what must stay on doesn't change the verdict, the order, any figure for spare capacity or
   the overloads in a refusal.
-- An appliance that must stay on is never on either list of what to unplug.
-- There's no list exactly when no order of what must stay on is safe. Then no list of the others
-  would work.
-- Any other appliance is listed as enough to unplug exactly when some order of the rest is safe.
-- Several are picked to unplug exactly when what must stay on has a safe order and, whichever one of
-  the others is left out, no order of the rest is safe.
-- When several are picked to unplug, the rest are safe, and with any one of them put back, no order
-  is.
+
+What to unplug:
+
+- An appliance that must stay on is never on either list.
+- You get a list unless what must stay on has no safe order by itself. Then no list would work.
+- "Unplug any ONE" has exactly those of the other appliances that are enough: without that one, the
+  rest have a safe order.
+- You get "Unplug ALL" only when no one of them is enough. What it leaves has a safe order, and with
+  any one of the list put back, it has none.
 - With up to 20 appliances in all, no shorter list of the others would do, and nor would one as short
   with fewer compressors. Any tie that's left keeps what comes earlier in the file, given that no name
   is repeated.
 
-These are proved of the command, for any file:
+The command, for any file:
 
 - A file gets a verdict only if every line was read and no mistake was found. If one is found, the
   exit code is 2.
@@ -185,7 +192,7 @@ These are only tested:
   kind together, cross them out, and retype them with odd spaces and invisible characters.
 - Accepting a file that has no mistake, refusing a repeated name or a second generator, and the
   reminder about a comment that has watts.
-- Turning the planner's answers into text, and printing it. That includes adding the warning to a
+- Turning the answer into text, and printing it. That includes adding the warning to a
   SAFE answer, and naming the moment of an overload. On generated trucks of up to five appliances,
   every word and figure is compared with a model that tries every order and every set of restarts.
   The tests then follow each warning in the model, or unplug what a refusal names and run the command
@@ -197,3 +204,4 @@ These are only tested:
 
 A slip that leaves a valid file can't be noticed, such as 920 for 9200, a line or a field that's
 missing, or stray text that ends up in a name. So check that the order lists everything that's aboard.
+`must stay on` and `restarted by hand` do nothing before the colon, where they're part of the name.
