@@ -854,6 +854,25 @@ test "\"must stay on\" has to be the last field" with scenarios {
   })
 }
 
+fn expect_mistake(contents: Str, line: Int, message: Str) {
+  with_file(contents, () => {
+    expect run_command("truck.txt")
+      == CommandResult { exit_code: 2, stderr: "loadcheck: truck.txt, line {line}: {message}\n" }
+  })
+}
+
+test "a name can't pass for the compressor label" with scenarios {
+  file = tacos.utf8_lossy()
+    .replace("surge 6500", "surge 5500")
+    .replace(
+      "Fridge: running 400, starting 1200, compressor",
+      "Fridge (compressor): running 400, starting 1200, no compressor",
+    )
+  message = "the name says \"(compressor)\", but the line says \"no compressor\". "
+    + "The two disagree, so change the one that's wrong"
+  expect_mistake(file, 4, message)
+}
+
 test "the help shows each field" with scenarios {
   with_file("", () => {
     help = run_command("--help").stdout
