@@ -11,7 +11,7 @@ import ./unplug
 // There are no commas between thousands, since the file doesn't take them.
 fn watts(amount: Load) -> Text { "{amount} W" }
 
-fn label(appliance: Appliance) -> Text {
+pub fn label(appliance: Appliance) -> Text {
   if appliance.has_compressor { "{appliance.name} (compressor)" } else { appliance.name }
 }
 

@@ -1,10 +1,20 @@
 import ./model
+import ./report
 import ./samples { compressor, file_for, marked, plain, staying }
 
 const generator_line = "Generator: continuous 10, surge 20\n"
 
 fn appliances_in(lines: Str) -> List<Appliance> {
   parse("{generator_line}{lines}").truck.appliances
+}
+
+// Whether the line is refused, with a message that has these words.
+fn is_told(line: Str, words: Str) -> Bool {
+  _ = appliances_in(line) catch mistake {
+    return mistake.line == 2 and mistake.problem.message.contains(words)
+  }
+
+  false
 }
 
 test "a truck reads back as it was written" (small: model.SmallTruck) {
@@ -334,6 +344,59 @@ test "lines that look the same mean the same" {
   }
 }
 
+table Neighbor | text: Str {
+  nothing      | ""
+  letters      | "x"
+  word         | " Dolabı "
+  comma        | ", "
+  colon        | ": "
+  opening      | " ("
+  closing      | ") "
+}
+
+// Where some words stand in a name, and which of their letters are capitals.
+data Placing { before: [Neighbor; 2], after: [Neighbor; 2], capitals: [Bool; 20] }
+
+// Names that have the words, with each kind of space and invisible character among them.
+fn Placing.names_with(self, words: Str) -> List<Text> {
+  var cased = ""
+  for at in 0..words.size {
+    letter = words[at..at + 1]
+    cased += if @capitals[at] { letter.upper_ascii() } else { letter }
+  }
+
+  before = @before.map(each => each.text).join("")
+  after = @after.map(each => each.text).join("")
+  ([cased] + look_alikes(cased)).map(typed => "{unicode.trim("{before}{typed}{after}")}")
+}
+
+// The label comes from the report, so this also holds if that's reworded.
+test "only a compressor's name may have the label that a compressor is shown with" (
+  placing: Placing,
+) {
+  label = report.label(compressor("", 1, 2))
+  for name in placing.names_with(label.trim()) {
+    start = "{name}: running 1, starting 2"
+    for ending in [
+      "",
+      ", restarted by hand",
+      ", must stay on",
+      ", restarted by hand, must stay on",
+    ] {
+      expect is_told("{start}, no compressor{ending}", "disagree")
+    }
+
+    expect appliances_in("{start}, compressor") == [compressor(name, 1, 2)]
+    expect appliances_in("{start}, compressor, must stay on") == [staying(compressor(name, 1, 2))]
+  }
+}
+
+test "a name may mention a compressor without the label" {
+  name = each("Air compressor", "Fan (no compressor)", "Fan (compressor room)", "compressor")
+  expect appliances_in("{name}: running 1, starting 2, no compressor") == [plain(name, 1, 2)]
+  expect appliances_in("{name}: running 1, starting 2, compressor") == [compressor(name, 1, 2)]
+}
+
 type Start = comment | crossed_out | name
 
 // What the owner says that a line's first two characters make of it.
@@ -345,13 +408,7 @@ table start_of(first: Char, second: Char) -> Start {
   _   | _         => :name
 }
 
-fn is_told_how_to_leave_out(line: Str) -> Bool {
-  _ = appliances_in(line) catch mistake {
-    return mistake.line == 2 and mistake.problem.message.contains("with # and a space")
-  }
-
-  false
-}
+fn is_told_how_to_leave_out(line: Str) -> Bool { is_told(line, "with # and a space") }
 
 test "however a line begins, it's counted only if it can't have been crossed out" {
   first = each('#', '/', '-', '2', 'F')
