@@ -55,6 +55,8 @@
 - A `#` alone on its line is a comment. A `#` or `//` further into a name is part of it.
 - A line that begins with `;`, `--`, `/*` or a full-width `＃` isn't crossed out. That's the start of
   a name, and the appliance is counted.
+- Words that a name may not have are found anywhere in it, whatever their case, runs of spaces or
+  invisible characters. If the line is also badly formed, or is two run together, that's reported.
 - Names need no quotes, and have no limit on their length.
 - A name may have colons and commas, but not one that's followed by watts, as in `: running 400` or
   `, surge 6500`. Nor may it have two numbers along with both `running` and `starting`, or both

@@ -33,6 +33,8 @@ The file lists the generator and each appliance, in whole watts:
 - A `#` straight before a digit doesn't leave a line out: `#2 fryer` is a name, and is counted. A
   line that begins with `//`, or with `#` and then anything but a space or a digit from 0 to 9, is
   refused as a mistake.
+- A name with `(compressor)` in it is a mistake if its line says `no compressor`. `Air compressor` and
+  `Fan (no compressor)` are good names.
 - Give each appliance and each comment a line of its own.
 
 It prints:

@@ -20,6 +20,7 @@ pub table Problem   | message: Str {
   bad_appliance     | "expected a line like \"Fridge: running 700, starting 2200, compressor\""
   bad_compressor    | "an appliance's line has to end with \"compressor\", \"no compressor\" or \"no compressor, restarted by hand\", after a comma. Only \", must stay on\" may follow that, once"
   marked_compressor | "a compressor's restarts are already counted, so leave out \", restarted by hand\""
+  false_label       | "the name says \"(compressor)\", but the line says \"no compressor\". The two disagree, so change the one that's wrong"
   bad_watts         | "write watts as a whole number, with only digits, like 1500"
   too_many_watts    | "this number is too large"
   low_surge         | "the surge limit can't be below the continuous limit"
@@ -132,7 +133,15 @@ fn parse_line(bytes: [u8]) -> Entry {
   if label.is_empty() { fail Problem.bad_appliance }
 
   // A name is kept as it was typed, since Persian words and emoji need their invisible joiners.
-  :appliance(parse_appliance(unicode.trim(typed.cut_last(':').0), fields))
+  appliance = parse_appliance(unicode.trim(typed.cut_last(':').0), fields)
+  check_name(label, appliance.has_compressor)
+  :appliance(appliance)
+}
+
+// Refuses a name that seems to say what only a field can.
+fn check_name(name_as_seen: Str, has_compressor: Bool) {
+  lower = name_as_seen.lower_ascii()
+  if lower.contains("(compressor)") and not has_compressor { fail Problem.false_label }
 }
 
 // The text as its owner sees it: with no invisible characters, and one plain space between words.
