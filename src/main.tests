@@ -873,6 +873,21 @@ test "a name can't pass for the compressor label" with scenarios {
   expect_mistake(file, 4, message)
 }
 
+test "the mark before the colon gets no verdict" with scenarios {
+  file = tacos.utf8_lossy().replace("Blender:", "Blender, restarted by hand:")
+  expect_mistake(file, 8, "\"restarted by hand\" belongs at the end of the line, not in the name")
+}
+
+test "\"must stay on\" before the colon gets no verdict" with scenarios {
+  name = each("Fridge, must stay on", "Fridge (MUST  Stay On) by the door")
+  file = """
+    Generator: continuous 1000, surge 2000
+    Griddle: running 900, starting 900, no compressor
+    {name}: running 400, starting 1200, compressor
+    """
+  expect_mistake(file, 3, "\"must stay on\" belongs at the end of the line, not in the name")
+}
+
 test "the help shows each field" with scenarios {
   with_file("", () => {
     help = run_command("--help").stdout
