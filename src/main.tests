@@ -888,6 +888,29 @@ test "\"must stay on\" before the colon gets no verdict" with scenarios {
   expect_mistake(file, 3, "\"must stay on\" belongs at the end of the line, not in the name")
 }
 
+test "names that only resemble a field or the label are printed as typed" with scenarios {
+  file = """
+    Generator: continuous 3000, surge 4500
+    Air compressor: running 500, starting 1500, no compressor
+    Fan (no compressor): running 200, starting 500, no compressor
+    Freezer (compressor): running 500, starting 1500, compressor
+    Buzdolabı, always on: running 400, starting 1200, compressor
+    # The freezer must stay on, and the fan is restarted by hand.
+    """
+  expect_output(file, 0, """
+    SAFE in this order. Let each appliance settle before you switch on the next.
+
+    Step  Switch on                          Continuous spare  Surge spare
+       1  Air compressor                               2500 W       3000 W
+       2  Fan (no compressor)                          2300 W       3500 W
+       3  Freezer (compressor) (compressor)            1800 W       2300 W
+       4  Buzdolabı, always on (compressor)            1400 W       1100 W
+          Rest of the day                              1400 W       1100 W
+
+    Surge spare is what's left if all the compressors that are on restart at once.
+    """)
+}
+
 test "the help shows each field" with scenarios {
   with_file("", () => {
     help = run_command("--help").stdout

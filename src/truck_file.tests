@@ -44,11 +44,6 @@ test "an appliance may be marked, in any case and with any spacing" {
   expect appliances_in("a: running 1, starting 2, no compressor{ending}") == [marked("a", 1, 2)]
 }
 
-test "the mark's words in a name mark nothing" {
-  name = "Blender, restarted by hand"
-  expect appliances_in("{name}: running 1, starting 2, no compressor") == [plain(name, 1, 2)]
-}
-
 test "any appliance may have to stay on, in any case and with any spacing" {
   (kind, appliance) = each(
     ("compressor", compressor("a", 1, 2)),
@@ -59,8 +54,9 @@ test "any appliance may have to stay on, in any case and with any spacing" {
   expect appliances_in("a: running 1, starting 2, {kind}{ending}") == [staying(appliance)]
 }
 
-test "\"must stay on\" in a name is part of the name" {
-  name = each("Fridge, must stay on", "must stay on")
+test "other wordings than a field's are just part of the name" {
+  name = each("Fridge, always on", "Fridge, stay on", "must stay cold", "Blender, started by hand")
+  expect appliances_in("{name}: running 1, starting 2, no compressor") == [plain(name, 1, 2)]
   expect appliances_in("{name}: running 1, starting 2, compressor") == [compressor(name, 1, 2)]
 }
 
@@ -395,6 +391,38 @@ test "a name may mention a compressor without the label" {
   name = each("Air compressor", "Fan (no compressor)", "Fan (compressor room)", "compressor")
   expect appliances_in("{name}: running 1, starting 2, no compressor") == [plain(name, 1, 2)]
   expect appliances_in("{name}: running 1, starting 2, compressor") == [compressor(name, 1, 2)]
+}
+
+const endings: List<Text> = [
+  "compressor",
+  "compressor, must stay on",
+  "no compressor",
+  "no compressor, must stay on",
+  "no compressor, restarted by hand",
+  "no compressor, restarted by hand, must stay on",
+]
+
+test "a field that a line can do without is never taken for part of a name" (placing: Placing) {
+  field = each("restarted by hand", "must stay on")
+  for name in placing.names_with(field) {
+    for ending in endings {
+      expect is_told("{name}: running 1, starting 2, {ending}", "\"{field}\" belongs at the end")
+    }
+  }
+}
+
+test "a comment may have the words that a name can't" {
+  words = each("(compressor)", "restarted by hand", "must stay on")
+  reading =
+    parse("{generator_line}# Fan {words}\n# Fan {words}: running 1, starting 2, no compressor")
+  expect reading.truck.appliances.is_empty()
+  expect reading.comments_with_watts == [3]
+}
+
+test "lines that have run together are called that, whatever is in their names" {
+  words = each("(compressor)", "restarted by hand", "must stay on")
+  line = "Fan {words}: running 1, starting 2, {each(endings)}"
+  expect appliances_in("{line} {line}") fails Mistake { line: 2, problem: :joined_lines }
 }
 
 type Start = comment | crossed_out | name
