@@ -37,9 +37,10 @@
 - The warning lists exactly the unmarked appliances whose restart could exceed the surge limit, in
   the order of their steps. A refusal has no warning.
 - The mark, `restarted by hand`, counts only straight after `no compressor`. On a compressor it's a
-  mistake. In a name, it's part of the name.
+  mistake.
 - `must stay on` counts only as the last field of an appliance's line. Earlier among the fields, or
-  written twice, it's a mistake, and so is any other extra field. In a name, it's part of the name.
+  written twice, it's a mistake, and so is any other extra field.
+- Either field's words in a name are a mistake, even if the line also has the field itself.
 - If anything must stay on, a refusal's advice begins by saying that it isn't offered, even if
   unplugging it wouldn't have helped, or there's no list.
 - A warning's steps to switch off may include what must stay on, since that's only for a moment.
@@ -55,8 +56,9 @@
 - A `#` alone on its line is a comment. A `#` or `//` further into a name is part of it.
 - A line that begins with `;`, `--`, `/*` or a full-width `＃` isn't crossed out. That's the start of
   a name, and the appliance is counted.
-- Words that a name may not have are found anywhere in it, whatever their case, runs of spaces or
-  invisible characters. If the line is also badly formed, or is two run together, that's reported.
+- Words that a name may not have are found anywhere in it, even in `must stay online`, whatever their
+  case, runs of spaces or invisible characters. If the line is also badly formed, or is two that have
+  run together, that's the mistake that's reported.
 - Names need no quotes, and have no limit on their length.
 - A name may have colons and commas, but not one that's followed by watts, as in `: running 400` or
   `, surge 6500`. Nor may it have two numbers along with both `running` and `starting`, or both

@@ -35,6 +35,8 @@ The file lists the generator and each appliance, in whole watts:
   refused as a mistake.
 - A name with `(compressor)` in it is a mistake if its line says `no compressor`. `Air compressor` and
   `Fan (no compressor)` are good names.
+- A name with `restarted by hand` or `must stay on` in it is a mistake, since those words belong at the
+  end of the line. Other wordings, such as `always on`, are just part of the name, and do nothing.
 - Give each appliance and each comment a line of its own.
 
 It prints:
@@ -206,4 +208,3 @@ These are only tested:
 
 A slip that leaves a valid file can't be noticed, such as 920 for 9200, a line or a field that's
 missing, or stray text that ends up in a name. So check that the order lists everything that's aboard.
-`must stay on` and `restarted by hand` do nothing before the colon, where they're part of the name.

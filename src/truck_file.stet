@@ -21,6 +21,8 @@ pub table Problem   | message: Str {
   bad_compressor    | "an appliance's line has to end with \"compressor\", \"no compressor\" or \"no compressor, restarted by hand\", after a comma. Only \", must stay on\" may follow that, once"
   marked_compressor | "a compressor's restarts are already counted, so leave out \", restarted by hand\""
   false_label       | "the name says \"(compressor)\", but the line says \"no compressor\". The two disagree, so change the one that's wrong"
+  mark_in_name      | "\"restarted by hand\" belongs at the end of the line, not in the name"
+  stay_in_name      | "\"must stay on\" belongs at the end of the line, not in the name"
   bad_watts         | "write watts as a whole number, with only digits, like 1500"
   too_many_watts    | "this number is too large"
   low_surge         | "the surge limit can't be below the continuous limit"
@@ -142,6 +144,8 @@ fn parse_line(bytes: [u8]) -> Entry {
 fn check_name(name_as_seen: Str, has_compressor: Bool) {
   lower = name_as_seen.lower_ascii()
   if lower.contains("(compressor)") and not has_compressor { fail Problem.false_label }
+  if lower.contains(hand_mark) { fail Problem.mark_in_name }
+  if lower.contains(stay_field) { fail Problem.stay_in_name }
 }
 
 // The text as its owner sees it: with no invisible characters, and one plain space between words.
