@@ -599,6 +599,78 @@ test "there's no list if what must stay on is too much by itself" with scenarios
 
     What must stay on isn't offered below.
     By itself it's too much for the generator, so unplugging other things can't help.
+    With nothing else on, it exceeds the surge limit by 1 W.
+    """)
+}
+
+test "says how far over what must stay on is by itself" with scenarios {
+  file = """
+    Generator: continuous 2000, surge 2500
+    Fridge: running 400, starting 1200, compressor, must stay on
+    Freezer: running 500, starting 1500, compressor, must stay on
+    Griddle: running 1800, starting 1800, no compressor
+    """
+  expect_output(file, 1, """
+    NOT SAFE in any order.
+
+    The continuous limit of 2000 W is exceeded by 700 W.
+    With everything running, the load is 2700 W.
+
+    The surge limit of 2500 W is exceeded by 2000 W.
+    Even in the best order, the load reaches 4500 W
+    when Griddle starts just as the compressors that are already on restart.
+
+    What must stay on isn't offered below.
+    By itself it's too much for the generator, so unplugging other things can't help.
+    With nothing else on, it exceeds the surge limit by 200 W.
+    """)
+}
+
+test "what must stay on may exceed both limits, and its marked restart counts" with scenarios {
+  file = """
+    Generator: continuous 1000, surge 2000
+    Fridge: running 400, starting 1200, compressor, must stay on
+    Kettle: running 1500, starting 1500, no compressor
+    Mixer: running 700, starting 1400, no compressor, restarted by hand, must stay on
+    """
+  expect_output(file, 1, """
+    NOT SAFE in any order.
+
+    The continuous limit of 1000 W is exceeded by 1600 W.
+    With everything running, the load is 2600 W.
+
+    The surge limit of 2000 W is exceeded by 2100 W.
+    Even in the best order, the load reaches 4100 W
+    when Mixer starts again later in the day.
+
+    What must stay on isn't offered below.
+    By itself it's too much for the generator, so unplugging other things can't help.
+    With nothing else on, it exceeds the continuous limit by 100 W.
+    With nothing else on, it exceeds the surge limit by 600 W.
+    """)
+}
+
+test "what must stay on is measured in its best order, and may be exactly at a limit"
+    with scenarios {
+  file = """
+    Generator: continuous 1400, surge 1800
+    Warmer: running 900, starting 900, no compressor, must stay on
+    Exhaust fan: running 600, starting 1800, no compressor, must stay on
+    Fridge: running 400, starting 1200, compressor
+    """
+  expect_output(file, 1, """
+    NOT SAFE in any order.
+
+    The continuous limit of 1400 W is exceeded by 500 W.
+    With everything running, the load is 1900 W.
+
+    The surge limit of 1800 W is exceeded by 900 W.
+    Even in the best order, the load reaches 2700 W
+    when Fridge starts with other appliances already running.
+
+    What must stay on isn't offered below.
+    By itself it's too much for the generator, so unplugging other things can't help.
+    With nothing else on, it exceeds the continuous limit by 100 W.
     """)
 }
 
