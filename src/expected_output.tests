@@ -114,13 +114,28 @@ fn advice(order: [Appliance], truck: Truck) -> Text {
     return "{opening}Unplug any ONE of these, and check again for the order:\n\n" + listing(choices)
   }
 
-  unplugged = model.best_to_unplug(truck)
-    else return "{opening}By itself it's too much for the generator, "
-      + "so unplugging other things can't help.\n"
+  unplugged = model.best_to_unplug(truck) else return opening + no_list(truck)
 
   "{opening}Unplugging just {one} isn't enough. Here is one choice that works.\n"
     + "Unplug ALL of these, and check again for the order:\n\n"
     + listing(order.filter(each => unplugged.has(each)))
+}
+
+fn no_list(truck: Truck) -> Text {
+  staying = truck.appliances.filter(each => each.must_stay_on)
+  excesses = [
+    ("continuous", staying.sum(each => each.running) - truck.generator.continuous),
+    ("surge", model.lowest_peak(staying) - truck.generator.surge),
+  ]
+
+  var text = "By itself it's too much for the generator, so unplugging other things can't help.\n"
+  for (limit, excess) in excesses {
+    if excess > 0 {
+      text += "With nothing else on, it exceeds the {limit} limit by {excess} W.\n"
+    }
+  }
+
+  text
 }
 
 fn listing(appliances: [Appliance]) -> Text {

@@ -739,7 +739,9 @@ fn expect_restarts_work(truck: Truck, answer: Str) {
 fn expect_advice_works(truck: Truck, refusal: Str) {
   staying = truck.appliances.filter(each => each.must_stay_on)
   (_, some(rows)) = refusal.cut_text("Starting\n") else {
-    expect run_on(Truck { ..truck, appliances: staying }).exit_code == 1
+    alone = run_on(Truck { ..truck, appliances: staying })
+    expect alone.exit_code == 1
+    expect figures_after(" limit by ", refusal) == figures_after(" exceeded by ", alone.stdout)
     return
   }
 
@@ -756,6 +758,10 @@ fn expect_advice_works(truck: Truck, refusal: Str) {
     rest = truck.appliances.filter(each => not unplugged.has(each.name))
     expect run_on(Truck { ..truck, appliances: rest }).exit_code == 0
   }
+}
+
+fn figures_after(words: Str, answer: Str) -> List<Text> {
+  answer.lines().filter_map(line => line.cut_text(words).1.map(figure => "{figure}"))
 }
 
 test "the whole output agrees with trying every order" (small: model.SmallTruck) with scenarios {

@@ -82,6 +82,13 @@ write_truck 199999 400000 '' ', must stay on'
 expect_exit 1
 expect_lines 1 '^By itself'
 expect_lines 0 '^  '
+expect_lines 1 '^With nothing else on'
+expect_lines 1 'it exceeds the continuous limit by 1 W'
+
+write_truck 199999 299998 '' ', must stay on'
+expect_exit 1
+expect_lines 2 '^With nothing else on'
+expect_lines 1 'it exceeds the surge limit by 2 W'
 
 # Half have to go, which leaves the most lists to choose from.
 awk 'BEGIN {
