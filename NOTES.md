@@ -1,9 +1,7 @@
 # Notes
 
 ## Open questions about the spec
-- What should I be told if what must stay on overloads the generator by itself? No list of the others
-  would work then, so rules 6 and 11 leave nothing to offer. For now the refusal has its usual
-  figures, and its advice says why there's no list.
+None.
 
 ## Rules that must always hold
 1. An order that I'm given never overloads my generator, at any step or later in the day, whichever
@@ -22,7 +20,9 @@
 10. Nor does restarting any other: either it isn't listed in the warning, or I switch off the steps
     shown and then put them back in order.
 11. I'm never told to unplug an appliance that must stay on.
-12. Saying what must stay on never changes the verdict, the order or any figure.
+12. Saying what must stay on never changes the verdict, the order or any figure before the advice.
+13. If what must stay on is too much by itself, I'm told each limit that it exceeds, and by exactly
+    how much. No order of those appliances could do with less.
 
 ## Other rules
 - Restarts count against the surge limit only, even those by hand. The continuous limit applies to

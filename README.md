@@ -115,13 +115,18 @@ must stay on, the taco truck's refusal ends:
       Appliance  Running  Starting
       Griddle     1800 W    1800 W
 
-If what must stay on overloads the generator even with nothing else on, there's no list:
+If what must stay on overloads the generator even with nothing else on, there's no list. With
+`surge 2500` and `continuous 2000`, the same truck's refusal ends:
 
     What must stay on isn't offered below.
     By itself it's too much for the generator, so unplugging other things can't help.
+    With nothing else on, it exceeds the surge limit by 200 W.
 
-The field never changes the verdict, the order or any figure. A SAFE answer's warning may still have
-you switch such an appliance off for a moment.
+There's such a line for each limit that it exceeds, `continuous` first. The figures are those that a
+file with only those appliances would get: in their best order, with their marked restarts.
+
+The field never changes the verdict, the order or any figure before the advice. A SAFE answer's
+warning may still have you switch such an appliance off for a moment.
 
 ## How it chooses
 

@@ -1,7 +1,7 @@
 // Works out what the owner can unplug to make an overloaded truck safe.
 import ./planner {
-  Plan, added_by_hand, has_true_figures, is_most_by_hand, measure, released, releases_most_first,
-  reserved, sorted_order_decides, still_sorted,
+  Plan, Spare, added_by_hand, has_true_figures, is_most_by_hand, measure, released,
+  releases_most_first, reserved, sorted_order_decides, still_sorted,
 }
 import ./preference { is_lighter, is_lightest, may_go, staying_in, wins_ties }
 import ./safety {
@@ -14,8 +14,8 @@ import ./truck { Appliance, Generator, Load }
 part proofs/unplug
 
 // Unplug any one of these appliances, or all of them. There's no list if what must stay on is too
-// much by itself.
-pub type Advice = any_one(List<Appliance>) | all(Split) | no_list
+// much by itself. `alone` is then the least spare in its best order, with nothing else on.
+pub type Advice = any_one(List<Appliance>) | all(Split) | no_list(alone: Spare)
 
 // `listed` has the plan's appliances in the file's order.
 pub fn advise(plan: Plan, listed: [Appliance], generator: Generator) -> Advice {
@@ -28,12 +28,12 @@ pub fn advise(plan: Plan, listed: [Appliance], generator: Generator) -> Advice {
   claim if result is :all(split) { may_go(split.unplugged) }
 
   // There's no list exactly when what must stay on has no safe order. Then no list would work.
-  claim (result is :no_list) == is_impossible(staying_in(listed), generator)
-  claim if result is :no_list { no_list_works(listed, generator) }
+  claim (result is :no_list(_)) == is_impossible(staying_in(listed), generator)
+  claim if result is :no_list(_) { no_list_works(listed, generator) }
 
   // Otherwise, "Unplugging just one isn't enough" is said exactly when it's true of every order.
   claim (result is :all(_))
-    == (result is not :no_list and every at in 0..plan.order.size {
+    == (result is not :no_list(_) and every at in 0..plan.order.size {
       plan.order[at].must_stay_on or is_impossible(plan.order.without(at), generator)
     })
 
@@ -72,11 +72,11 @@ pub fn advise(plan: Plan, listed: [Appliance], generator: Generator) -> Advice {
     wins_ties(split.unplugged, listed, generator)
   }
 
-  staying = plan.order.filter(each => each.must_stay_on)
+  staying = measure(plan.order.filter(each => each.must_stay_on), generator)
   proof staying_decides(plan.order, listed, generator)
-  if not measure(staying, generator).is_safe() {
+  if not staying.is_safe() {
     proof others_cannot_help(listed, generator)
-    return :no_list
+    return :no_list(staying.least)
   }
 
   is_enough = is_enough_alone(plan, generator)
