@@ -989,6 +989,20 @@ test "names that only resemble a field or the label are printed as typed" with s
     """)
 }
 
+test "a name repeated in Turkish capitals gets no verdict" with scenarios {
+  (first, second) = each(
+    ("Buzdolabı", "BUZDOLABI"),
+    ("İçecek dolabı", "içecek dolabı"),
+    ("İçecek dolabı", "içecek DOLABI"),
+  )
+  file = """
+    Generator: continuous 1000, surge 2000
+    {first}: running 400, starting 1200, compressor
+    {second}: running 400, starting 1200, compressor
+    """
+  expect_mistake(file, 3, "this name is already listed, so give each appliance a name of its own")
+}
+
 test "the help shows each field" with scenarios {
   with_file("", () => {
     help = run_command("--help").stdout
