@@ -132,6 +132,54 @@ test "two appliances can't have names that print the same" {
   }
 }
 
+fn are_one_name(first: Str, second: Str) -> Bool {
+  rest = ": running 1, starting 2, compressor\n"
+  found = appliances_in("{first}{rest}{second}{rest}") catch mistake {
+    expect mistake == Mistake { line: 3, problem: :repeated_name }
+    return true
+  }
+
+  expect found == [compressor(first, 1, 2), compressor(second, 1, 2)]
+  false
+}
+
+test "in every alphabet, a name is the same in capitals and in small letters" {
+  for code in 0..=0x1ffff {
+    letter = Char.of(u32(code)) else continue
+    name = "{letter} 2"
+    for other in [unicode.upper(name), unicode.lower(name), unicode.lower_simple(name)] {
+      if other != name {
+        expect are_one_name(name, other)
+        expect are_one_name(name, unicode.nfd(other))
+      }
+    }
+  }
+}
+
+// These go above the letter, below it and through it.
+const accents: List<Text> = ["\u{301}", "\u{308}", "\u{323}", "\u{328}", "\u{335}"]
+
+test "I, i, İ and ı are one letter, with any accents, and however those are encoded" {
+  letter = each("I", "i", "İ", "ı")
+  marks = accents + ["", "\u{307}"]
+  for first in marks {
+    for second in marks {
+      name = "K{letter}{first}{second}r"
+      for typed in [name, unicode.nfc(name), unicode.nfd(name), unicode.lower(name)] {
+        expect are_one_name(typed, "Ki{first}{second}r")
+      }
+    }
+  }
+}
+
+test "any other accent or dot makes another name" {
+  letter = each("I", "i", "İ", "ı")
+  accent = each(accents)
+  expect not are_one_name("K{letter}r", "K{letter}{accent}r")
+  expect not are_one_name("K{letter}{accent}z", "K{letter}{accent}ż")
+  expect not are_one_name("K{letter}\u{301}r", "K{letter}\u{301}\u{307}r")
+}
+
 expect parse("") fails Mistake { line: none, problem: :no_generator }
 expect parse(['\n', 0xff]) fails Mistake { line: 2, problem: :not_utf8 }
 
