@@ -28,8 +28,10 @@ The file lists the generator and each appliance, in whole watts:
   the day. See "Starting an appliance again" below.
 - End any appliance's line with `, must stay on` if you can't unplug it. See "What must stay on"
   below.
-- Give each appliance its own name. To leave one out, begin its line with `#` and a space. The
-  tool reminds you of each such line on standard error, in case it's an accident.
+- Give each appliance its own name. Case doesn't tell names apart, and `I`, `i`, `İ` and `ı` count as
+  one letter, so `Kır` and `Kir` are one name too.
+- To leave an appliance out, begin its line with `#` and a space. The tool reminds you of each such
+  line on standard error, in case it's an accident.
 - A `#` straight before a digit doesn't leave a line out: `#2 fryer` is a name, and is counted. A
   line that begins with `//`, or with `#` and then anything but a space or a digit from 0 to 9, is
   refused as a mistake.
