@@ -1110,3 +1110,12 @@ test "lost output exits with 3" with scenarios {
     expect process.wait_for_exit(1m) == 3
   })
 }
+
+test "lost help exits with 3" with scenarios {
+  arguments = each("--help", "-h", "truck.txt --help")
+  with_file("", () => {
+    process = start_command(arguments)
+    process.close_output()
+    expect process.wait_for_exit(1m) == 3
+  })
+}
