@@ -75,6 +75,11 @@ fn main() -> u8 {
       }
   }
 
+  // Nothing but main chooses the exit code, and it's 3 exactly when output was lost.
+  claim Exit.quit never called
+  claim (result == exit_lost_output) == (io.write_stdout failed _)
+  claim result == exit_bad_input or io.write_stdout called
+
   // A file with a mistake gets no verdict.
   claim not truck_file.parse failed truck_file.Mistake
     or (result == exit_bad_input and io.write_stdout never called)
