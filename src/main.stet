@@ -21,6 +21,7 @@ data Options { file: cli.File }
 
 Options is cli.Cli { file as "FILE" }
 
+const exit_help: u8 = 0
 const exit_safe: u8 = 0
 const exit_not_safe: u8 = 1
 const exit_bad_input: u8 = 2
@@ -30,6 +31,17 @@ fn report_error(exit_code: u8, message: Str) -> u8 {
   io.report(exit_code, "loadcheck: {system.unquoted_line(message)}")
 }
 
+// Returns `exit_code`, unless the text couldn't all be written.
+fn write_output(text: Str, exit_code: u8) -> u8 {
+  io.write_stdout(text) catch e {
+    return report_error(exit_lost_output, "the output is incomplete: {e.unquoted()}")
+  }
+
+  exit_code
+}
+
+fn help_text(request: cli.Error) -> Text { request.help.map(line => "{line}\n").join("") }
+
 fn warn_of_comment(file: cli.File, line: Int) {
   message = "{file.text()}, line {line}: this is a comment, so the watts in it aren't counted"
   Log.line("loadcheck: {system.unquoted_line(message)}")
@@ -38,12 +50,13 @@ fn warn_of_comment(file: cli.File, line: Int) {
 fn main() -> u8 {
   claim never panics
 
-  // All that's read is parsed, and the report is written just as it was worded.
+  // All that's read is parsed, and the report or the help is written just as it was worded.
   claim before truck_file.parse(contents) { last io.read returned bytes and contents == bytes }
   claim after io.read(_) returned _ { truck_file.parse called }
   claim before io.write_stdout(output) {
     (last report.safe_order returned text and output == text.bytes)
       or (last report.refusal returned text and output == text.bytes)
+      or (not io.read called and last help_text returned text and output == text.bytes)
   }
 
   // Each verdict is about the whole truck that was read from the file.
@@ -84,7 +97,10 @@ fn main() -> u8 {
   claim not truck_file.parse failed truck_file.Mistake
     or (result == exit_bad_input and io.write_stdout never called)
 
-  options = cli.read<Options>("loadcheck") catch e { return cli.report(e) }
+  options = cli.read<Options>("loadcheck", prints_help: false) catch e {
+    return if e.reason == :help { write_output(help_text(e), exit_help) } else { cli.report(e) }
+  }
+
   contents = io.read(options.file.path()) catch e {
     return report_error(exit_bad_input, "{e.unquoted()}")
   }
@@ -104,9 +120,5 @@ fn main() -> u8 {
     report.refusal(plan, truck.appliances, truck.generator)
   }
 
-  io.write_stdout(text) catch e {
-    return report_error(exit_lost_output, "the output is incomplete: {e.unquoted()}")
-  }
-
-  if plan.is_safe() { exit_safe } else { exit_not_safe }
+  write_output(text, if plan.is_safe() { exit_safe } else { exit_not_safe })
 }

@@ -1005,7 +1005,9 @@ test "a name repeated in Turkish capitals gets no verdict" with scenarios {
 
 test "the help shows each field" with scenarios {
   with_file("", () => {
-    help = run_command("--help").stdout
+    CommandResult { exit_code, stdout: help, stderr } = run_command("--help")
+    expect exit_code == 0 and stderr == ""
+    expect help.starts_with("usage: loadcheck FILE\n") and help.ends_with("\n  -h, --help\n")
     expect help.contains("compressor, restarted by hand")
     expect help.contains("compressor, must stay on")
   })
