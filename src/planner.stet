@@ -98,6 +98,18 @@ pub spec fn has_true_figures(plan: Plan, generator: Generator) -> Bool {
     and not surges_within(plan.order, generator.surge - plan.least.surge - 1)
 }
 
+// Whether some order of the appliances always leaves this much spare, and none leaves a watt more.
+pub spec fn is_best_spare(spare: Spare, appliances: [Appliance], generator: Generator) -> Bool {
+  peak = generator.surge - spare.surge
+  spare.continuous == generator.continuous - running_load(appliances)
+    and (any order: [Appliance] {
+      is_permutation(order, appliances) and surges_within(order, peak)
+    })
+    and every order: [Appliance] {
+      not (is_permutation(order, appliances) and surges_within(order, peak - 1))
+    }
+}
+
 pub fn Plan.is_safe(self) -> Bool { @least.is_enough() }
 
 // The step of the marked appliance whose restart peaks the highest, or the first of those that tie.

@@ -1,7 +1,7 @@
 // Works out what the owner can unplug to make an overloaded truck safe.
 import ./planner {
-  Plan, Spare, added_by_hand, has_true_figures, is_most_by_hand, measure, released,
-  releases_most_first, reserved, sorted_order_decides, still_sorted,
+  Plan, Spare, added_by_hand, has_true_figures, is_best_spare, is_most_by_hand, loads_fit, measure,
+  released, releases_most_first, reserved, sorted_order_decides, sorted_spare_is_best, still_sorted,
 }
 import ./preference { is_lighter, is_lightest, may_go, staying_in, wins_ties }
 import ./safety {
@@ -30,6 +30,16 @@ pub fn advise(plan: Plan, listed: [Appliance], generator: Generator) -> Advice {
   // There's no list exactly when what must stay on has no safe order. Then no list would work.
   claim (result is :no_list(_)) == is_impossible(staying_in(listed), generator)
   claim if result is :no_list(_) { no_list_works(listed, generator) }
+
+  // It's then over at least one limit, by exactly the figures given.
+  claim if result is :no_list(alone) {
+    not alone.is_enough() and is_best_spare(alone, staying_in(listed), generator)
+  }
+
+  // Those are far too small to overflow a Load when they're printed.
+  claim if result is :no_list(alone) {
+    min(alone.continuous, alone.surge) >= -listed.size * Int.max_value()
+  }
 
   // Otherwise, "Unplugging just one isn't enough" is said exactly when it's true of every order.
   claim (result is :all(_))
@@ -76,6 +86,8 @@ pub fn advise(plan: Plan, listed: [Appliance], generator: Generator) -> Advice {
   proof staying_decides(plan.order, listed, generator)
   if not staying.is_safe() {
     proof others_cannot_help(listed, generator)
+    proof sorted_spare_is_best(staying, staying_in(listed), generator)
+    proof loads_fit(staying, generator)
     return :no_list(staying.least)
   }
 

@@ -74,6 +74,22 @@ pub proof fn sorted_order_decides(
   }
 }
 
+// Its figures speak for all of them too.
+pub proof fn sorted_spare_is_best(plan: Plan, appliances: [Appliance], generator: Generator) {
+  require has_true_figures(plan, generator)
+  require releases_most_first(plan.order), is_permutation(plan.order, appliances)
+  claim is_best_spare(plan.least, appliances, generator)
+
+  lower = generator.surge - plan.least.surge - 1
+  prove every other: [Appliance] {
+    if is_permutation(other, appliances) and surges_within(other, lower) {
+      surges_within(plan.order, lower)
+    }
+  } by {
+    sorted_order_is_best(plan.order, other, lower)
+  }
+}
+
 // With nothing marked, the last step peaks at least as high as the rest of the day. So an overload
 // is at its worst at one of the steps, or at a marked restart.
 pub proof fn least_is_at_a_start(plan: Plan, generator: Generator) {
