@@ -202,5 +202,7 @@ proof fn same_figures(plan: Plan, other: Plan, generator: Generator) {
   claim other.rest_of_day == plan.rest_of_day and other.least == plan.least
 
   same_peaks(plan.order, generator.surge - plan.least.surge)
+
+  // Each plan stays within the other's peak, so the two peaks are equal.
   same_peaks(plan.order, generator.surge - other.least.surge)
 }

@@ -274,8 +274,10 @@ proof fn lower_choice_keeps_earlier(
     list.has(file[at]) == has_bit(low, listed[at].bit)
       and other.has(file[at]) == has_bit(high, listed[at].bit)
   } by {
-    // The same lemma gives each half.
+    // This gives the half about the lower choice.
     list_shows_bit(listed, order, low, at)
+
+    // The same lemma gives the other half.
     list_shows_bit(listed, order, high, at)
   }
 

@@ -115,6 +115,7 @@ proof fn others_cannot_help(appliances: [Appliance], generator: Generator) {
       if is_permutation(kept + list, appliances) and may_go(list) { not is_safe(kept, generator) }
     }
   } by {
+    // The split has the same appliances that must stay on, and none of them is in the list.
     permutation_filter(kept + list, appliances, each => each.must_stay_on)
     prove staying_in(kept + list) == staying_in(kept)
     if is_safe(kept, generator) { staying_is_safe(kept, generator, kept.size) }
