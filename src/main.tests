@@ -1056,13 +1056,8 @@ test "an appliance is left out, even if its # has a no-break space or a byte-ord
 }
 
 fn expect_crossed_out(contents: Str, line: Int) {
-  with_file(contents, () => {
-    expect run_command("truck.txt") == CommandResult {
-      exit_code: 2,
-      stderr: "loadcheck: truck.txt, line {line}: "
-        + "this could be a name or a comment. To leave it out, begin the line with # and a space\n",
-    }
-  })
+  message = "this could be a name or a comment. To leave it out, begin the line with # and a space"
+  expect_mistake(contents, line, message)
 }
 
 test "a line that's crossed out the wrong way gets no verdict" with scenarios {

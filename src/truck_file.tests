@@ -414,6 +414,15 @@ fn Placing.names_with(self, words: Str) -> List<Text> {
   ([cased] + look_alikes(cased)).map(typed => "{unicode.trim("{before}{typed}{after}")}")
 }
 
+const endings: List<Text> = [
+  "compressor",
+  "compressor, must stay on",
+  "no compressor",
+  "no compressor, must stay on",
+  "no compressor, restarted by hand",
+  "no compressor, restarted by hand, must stay on",
+]
+
 // The label comes from the report, so this also holds if that's reworded.
 test "only a compressor's name may have the label that a compressor is shown with" (
   placing: Placing,
@@ -421,13 +430,8 @@ test "only a compressor's name may have the label that a compressor is shown wit
   label = report.label(compressor("", 1, 2))
   for name in placing.names_with(label.trim()) {
     start = "{name}: running 1, starting 2"
-    for ending in [
-      "",
-      ", restarted by hand",
-      ", must stay on",
-      ", restarted by hand, must stay on",
-    ] {
-      expect is_told("{start}, no compressor{ending}", "disagree")
+    for ending in endings.filter(each => each.starts_with("no compressor")) {
+      expect is_told("{start}, {ending}", "disagree")
     }
 
     expect appliances_in("{start}, compressor") == [compressor(name, 1, 2)]
@@ -440,15 +444,6 @@ test "a name may mention a compressor without the label" {
   expect appliances_in("{name}: running 1, starting 2, no compressor") == [plain(name, 1, 2)]
   expect appliances_in("{name}: running 1, starting 2, compressor") == [compressor(name, 1, 2)]
 }
-
-const endings: List<Text> = [
-  "compressor",
-  "compressor, must stay on",
-  "no compressor",
-  "no compressor, must stay on",
-  "no compressor, restarted by hand",
-  "no compressor, restarted by hand, must stay on",
-]
 
 test "a field that a line can do without is never taken for part of a name" (placing: Placing) {
   field = each("restarted by hand", "must stay on")
