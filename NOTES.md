@@ -49,7 +49,8 @@ None.
 - A file with no appliances is safe, and the tool says that there's nothing to switch on.
 - Watts are digits alone, from 0 to 2^63 - 1. Fractions, units and commas are refused.
 - Keywords ignore case, and names that differ only in case count as the same name.
-- In a name, an `i` with a separate dot above counts as `i`, as `İ` does. Other accents tell names apart.
+- In a name, an `i` with a separate dot above counts as `i`, as `İ` does. Other accents tell names
+  apart.
 - Any run of spaces, of any kind, is read as one space, and invisible characters are passed over. So
   names that differ only in those count as the same name too. A name is printed as it was typed.
 - A file is UTF-8, with LF or CR LF line endings. A control character within a line is refused, even

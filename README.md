@@ -118,7 +118,7 @@ must stay on, the taco truck's refusal ends:
       Griddle     1800 W    1800 W
 
 If what must stay on overloads the generator even with nothing else on, there's no list. With
-`surge 2500` and `continuous 2000`, the same truck's refusal ends:
+`continuous 2000, surge 2500`, the same truck's refusal ends:
 
     What must stay on isn't offered below.
     By itself it's too much for the generator, so unplugging other things can't help.
@@ -173,12 +173,14 @@ The order:
   restart, but not for an unmarked one.
 - Each overload in a refusal is exact, and no other order has a smaller one.
 - Saying what must stay on doesn't change the verdict, the order, any figure for spare capacity or
-  the overloads in a refusal.
+  the whole truck's overloads.
 
 What to unplug:
 
 - An appliance that must stay on is never on either list.
 - You get a list unless what must stay on has no safe order by itself. Then no list would work.
+- When there's no list, what must stay on is over at least one limit by itself. Each figure for that is
+  exact, and no order of those appliances has a smaller one.
 - "Unplug any ONE" has exactly those of the other appliances that are enough: without that one, the
   rest have a safe order.
 - You get "Unplug ALL" only when no one of them is enough. What it leaves has a safe order, and with
@@ -194,6 +196,7 @@ The command, for any file:
 - The verdict is for the generator and the appliances that were found on those lines, with none
   lost, added or counted twice.
 - Unless the output is lost, the exit code for a verdict is 0 if any order is safe, and 1 if none is.
+- The exit code is 3 exactly when writing the answer or the help fails.
 - It never panics. That doesn't cover running out of memory or time.
 
 These are only tested:
@@ -203,6 +206,9 @@ These are only tested:
   kind together, cross them out, and retype them with odd spaces and invisible characters.
 - Accepting a file that has no mistake, refusing a repeated name or a second generator, and the
   reminder about a comment that has watts.
+- Refusing a name that has a field's words, or a false `(compressor)`. The tests put those anywhere in
+  a name, in any case, with odd spaces and invisible characters.
+- Which names are the same. The tests compare every letter with its other case.
 - Turning the answer into text, and printing it. That includes adding the warning to a
   SAFE answer, and naming the moment of an overload. On generated trucks of up to five appliances,
   every word and figure is compared with a model that tries every order and every set of restarts.
