@@ -17,6 +17,18 @@ fn expect_output(contents: Str, exit_code: u8, lines: Str) {
   })
 }
 
+fn expect_mistake(contents: Str, line: Int, message: Str) {
+  with_file(contents, () => {
+    expect run_command("truck.txt")
+      == CommandResult { exit_code: 2, stderr: "loadcheck: truck.txt, line {line}: {message}\n" }
+  })
+}
+
+const joined_lines = "this looks like two lines run together, so give each a line of its own"
+
+const crossed_out =
+  "this could be a name or a comment. To leave it out, begin the line with # and a space"
+
 test "prints a safe order, with the spare capacity at each step" with scenarios {
   expect_output(tacos.utf8_lossy(), 0, """
     SAFE in this order. Let each appliance settle before you switch on the next.
@@ -841,13 +853,13 @@ test "the whole output is right for each choice of what must stay on" with scena
   })
 }
 
-test "bad input exits with 2, and prints no verdict" with scenarios {
-  with_file("\nGenerator: continuous 2, surge 1", () => {
-    expect run_command("truck.txt") == CommandResult {
-      exit_code: 2,
-      stderr: "loadcheck: truck.txt, line 2: the surge limit can't be below the continuous limit\n",
-    }
+test "a mistake exits with 2, and gets no verdict" with scenarios {
+  message = "the surge limit can't be below the continuous limit"
+  expect_mistake("\nGenerator: continuous 2, surge 1", 2, message)
+}
 
+test "a file that's missing, or isn't named, exits with 2" with scenarios {
+  with_file("Generator: continuous 5000, surge 6500\n", () => {
     expect run_command("other.txt")
       == CommandResult { exit_code: 2, stderr: "loadcheck: other.txt: no such file or folder\n" }
     expect run_command("").exit_code == 2
@@ -873,13 +885,7 @@ test "a lost line break gets no verdict" with scenarios {
     Generator: continuous 5000, surge 6500
     Fridge: running 400, starting 9200, compressor {next}
     """
-  with_file(file, () => {
-    expect run_command("truck.txt") == CommandResult {
-      exit_code: 2,
-      stderr: "loadcheck: truck.txt, line 2: "
-        + "this looks like two lines run together, so give each a line of its own\n",
-    }
-  })
+  expect_mistake(file, 2, joined_lines)
 }
 
 test "a marked line that has run into a comment gets no verdict" with scenarios {
@@ -888,13 +894,7 @@ test "a marked line that has run into a comment gets no verdict" with scenarios 
     # Fridge: running 400, starting 1200, compressor Blender: running 700, starting 1400, no compressor, restarted by hand
     Lights: running 150, starting 150, no compressor
     """
-  with_file(file, () => {
-    expect run_command("truck.txt") == CommandResult {
-      exit_code: 2,
-      stderr: "loadcheck: truck.txt, line 2: "
-        + "this looks like two lines run together, so give each a line of its own\n",
-    }
-  })
+  expect_mistake(file, 2, joined_lines)
 }
 
 test "a compressor can't be marked" with scenarios {
@@ -903,13 +903,8 @@ test "a compressor can't be marked" with scenarios {
     Lights: running 150, starting 150, no compressor
     Fridge: running 400, starting 1200, compressor, restarted by hand
     """
-  with_file(file, () => {
-    expect run_command("truck.txt") == CommandResult {
-      exit_code: 2,
-      stderr: "loadcheck: truck.txt, line 3: "
-        + "a compressor's restarts are already counted, so leave out \", restarted by hand\"\n",
-    }
-  })
+  message = "a compressor's restarts are already counted, so leave out \", restarted by hand\""
+  expect_mistake(file, 3, message)
 }
 
 test "\"must stay on\" has to be the last field" with scenarios {
@@ -922,21 +917,10 @@ test "\"must stay on\" has to be the last field" with scenarios {
     Blender: running 700, starting 1400, no compressor, must stay on, restarted by hand
     Lights: running 150, starting 150, no compressor
     """
-  with_file(file, () => {
-    expect run_command("truck.txt") == CommandResult {
-      exit_code: 2,
-      stderr: "loadcheck: truck.txt, line 6: an appliance's line has to end with \"compressor\", "
-        + "\"no compressor\" or \"no compressor, restarted by hand\", after a comma. "
-        + "Only \", must stay on\" may follow that, once\n",
-    }
-  })
-}
-
-fn expect_mistake(contents: Str, line: Int, message: Str) {
-  with_file(contents, () => {
-    expect run_command("truck.txt")
-      == CommandResult { exit_code: 2, stderr: "loadcheck: truck.txt, line {line}: {message}\n" }
-  })
+  message = "an appliance's line has to end with \"compressor\", "
+    + "\"no compressor\" or \"no compressor, restarted by hand\", after a comma. "
+    + "Only \", must stay on\" may follow that, once"
+  expect_mistake(file, 6, message)
 }
 
 test "a name can't pass for the compressor label" with scenarios {
@@ -1018,13 +1002,7 @@ test "a line with no punctuation can't hide in the next appliance's name" with s
     Generator: continuous 5000, surge 6500
     Fridge running 400 starting 9200 compressor Lights: running 1, starting 1, no compressor
     """
-  with_file(file, () => {
-    expect run_command("truck.txt") == CommandResult {
-      exit_code: 2,
-      stderr: "loadcheck: truck.txt, line 2: "
-        + "this looks like two lines run together, so give each a line of its own\n",
-    }
-  })
+  expect_mistake(file, 2, joined_lines)
 }
 
 test "an appliance in a comment isn't counted, and the owner is told so" with scenarios {
@@ -1055,11 +1033,6 @@ test "an appliance is left out, even if its # has a no-break space or a byte-ord
   })
 }
 
-fn expect_crossed_out(contents: Str, line: Int) {
-  message = "this could be a name or a comment. To leave it out, begin the line with # and a space"
-  expect_mistake(contents, line, message)
-}
-
 test "a line that's crossed out the wrong way gets no verdict" with scenarios {
   mark = each("#", "## ", "// ")
   file = """
@@ -1067,7 +1040,7 @@ test "a line that's crossed out the wrong way gets no verdict" with scenarios {
     {mark}Fridge: running 400, starting 9200, compressor
     Lights: running 150, starting 150, no compressor
     """
-  expect_crossed_out(file, 2)
+  expect_mistake(file, 2, crossed_out)
 }
 
 test "the line that's crossed out is pointed out, and not a numbered name" with scenarios {
@@ -1077,7 +1050,7 @@ test "the line that's crossed out is pointed out, and not a numbered name" with 
     Lights: running 150, starting 150, no compressor
     // Fridge: running 400, starting 1200, compressor
     """
-  expect_crossed_out(file, 4)
+  expect_mistake(file, 4, crossed_out)
 }
 
 test "a name may begin with # and a digit, or have # or // further in" with scenarios {
