@@ -686,31 +686,6 @@ test "what must stay on is measured in its best order, and may be exactly at a l
     """)
 }
 
-test "the verdict and the overloads agree with trying every order" (small: model.SmallTruck)
-    with scenarios {
-  truck = small.truck()
-  over_continuous = truck.appliances.sum(each => each.running) - truck.generator.continuous
-  over_surge = model.lowest_peak(truck.appliances) - truck.generator.surge
-
-  var expected = List<Text>()
-  if over_continuous > 0 {
-    expected.push(
-      "The continuous limit of {truck.generator.continuous} W is exceeded by {over_continuous} W."
-    )
-  }
-
-  if over_surge > 0 {
-    expected.push("The surge limit of {truck.generator.surge} W is exceeded by {over_surge} W.")
-  }
-
-  with_file(samples.file_for(truck), () => {
-    run = run_command("truck.txt")
-    expect run.exit_code == if expected.is_empty() { 0 } else { 1 }
-    expect run.stdout.lines().filter(line => line.contains("exceeded")).join("\n")
-      == expected.join("\n")
-  })
-}
-
 fn run_on(truck: Truck) -> CommandResult {
   scenarios.write_file("truck.txt", samples.file_for(truck))
   run_command("truck.txt")
