@@ -1,11 +1,10 @@
 // These tests run the real main on a simulated machine.
 import server/scenarios { CommandResult, run_command, start_command }
+import ./command/tacos { taco_truck }
 import ./expected_output
 import ./model
 import ./samples { compressor, generator, marked, plain }
 import ./truck { Appliance, Truck }
-
-const tacos: [u8] = embed "../examples/tacos.txt"
 
 fn with_file(contents: Str, scene: fn()) {
   scenarios.run(main, autostart: false, files: [("truck.txt", contents)], scene)
@@ -30,7 +29,7 @@ const crossed_out =
   "this could be a name or a comment. To leave it out, begin the line with # and a space"
 
 test "prints a safe order, with the spare capacity at each step" with scenarios {
-  expect_output(tacos.utf8_lossy(), 0, """
+  expect_output(taco_truck(), 0, """
     SAFE in this order. Let each appliance settle before you switch on the next.
 
     Step  Switch on             Continuous spare  Surge spare
@@ -58,7 +57,7 @@ test "a truck with no appliances is safe" with scenarios {
 }
 
 test "refuses a load over the continuous limit" with scenarios {
-  expect_output(tacos.utf8_lossy().replace("continuous 5000", "continuous 3500"), 1, """
+  expect_output(taco_truck(continuous: 3500), 1, """
     NOT SAFE in any order.
 
     The continuous limit of 3500 W is exceeded by 650 W.
@@ -139,7 +138,7 @@ test "names both limits when both are exceeded" with scenarios {
 }
 
 test "names several appliances if no one of them is enough" with scenarios {
-  expect_output(tacos.utf8_lossy().replace("continuous 5000", "continuous 1900"), 1, """
+  expect_output(taco_truck(continuous: 1900), 1, """
     NOT SAFE in any order.
 
     The continuous limit of 1900 W is exceeded by 2250 W.
@@ -305,10 +304,6 @@ test "a truck of 21 appliances keeps each one that fits in its turn" with scenar
     """)
 }
 
-fn tacos_with_marked_blender() -> Text {
-  tacos.utf8_lossy().replace("1400, no compressor", "1400, no compressor, restarted by hand")
-}
-
 test "the rest of the day allows for the worst marked restart, and just one at a time"
     with scenarios {
   file = """
@@ -335,7 +330,7 @@ test "the rest of the day allows for the worst marked restart, and just one at a
 
 test "a marked restart may be exactly at the limit, and only the others get a warning"
     with scenarios {
-  file = tacos_with_marked_blender().replace("surge 6500", "surge 6650")
+  file = taco_truck(surge: 6650, marked: ["Blender"])
   expect_output(file, 0, """
     SAFE in this order. Let each appliance settle before you switch on the next.
 
@@ -360,7 +355,7 @@ test "a marked restart may be exactly at the limit, and only the others get a wa
 }
 
 test "refuses a marked appliance whose restart could overload the generator" with scenarios {
-  file = tacos_with_marked_blender()
+  file = taco_truck(marked: ["Blender"])
   expect_output(file, 1, """
     NOT SAFE in any order.
 
@@ -426,17 +421,8 @@ test "a truck of 21 appliances keeps room for its marked ones to restart" with s
     """)
 }
 
-// The taco truck with these limits, where the appliances that are named must stay on.
-fn tacos_keeping(names: [Str], continuous: Int, surge: Int) -> Text {
-  tacos.utf8_lossy()
-    .replace("continuous 5000, surge 6500", "continuous {continuous}, surge {surge}")
-    .lines()
-    .map(line => if names.has(line.cut(':').0) { "{line}, must stay on\n" } else { "{line}\n" })
-    .join("")
-}
-
 test "what must stay on isn't offered, though it would be enough" with scenarios {
-  file = tacos_keeping(["Fridge", "Freezer"], 5000, 5000)
+  file = taco_truck(surge: 5000, staying: ["Fridge", "Freezer"])
   expect_output(file, 1, """
     NOT SAFE in any order.
 
@@ -453,7 +439,7 @@ test "what must stay on isn't offered, though it would be enough" with scenarios
 }
 
 test "a warning may switch off what must stay on" with scenarios {
-  file = tacos_keeping(["Fridge", "Freezer", "Lights"], 5000, 6500)
+  file = taco_truck(staying: ["Fridge", "Freezer", "Lights"])
   expect_output(file, 0, """
     SAFE in this order. Let each appliance settle before you switch on the next.
 
@@ -478,7 +464,7 @@ test "a warning may switch off what must stay on" with scenarios {
 }
 
 test "several of the others are unplugged in place of one that must stay on" with scenarios {
-  file = tacos_keeping(["Fridge", "Freezer", "Griddle"], 5000, 5150)
+  file = taco_truck(surge: 5150, staying: ["Fridge", "Freezer", "Griddle"])
   expect_output(file, 1, """
     NOT SAFE in any order.
 
@@ -497,7 +483,7 @@ test "several of the others are unplugged in place of one that must stay on" wit
 }
 
 test "the fewest of the others are unplugged when both limits are exceeded" with scenarios {
-  file = tacos_keeping(["Fridge", "Freezer"], 3000, 3300)
+  file = taco_truck(continuous: 3000, surge: 3300, staying: ["Fridge", "Freezer"])
   expect_output(file, 1, """
     NOT SAFE in any order.
 
@@ -598,7 +584,7 @@ test "a truck of 21 appliances keeps what must stay on first" with scenarios {
 }
 
 test "there's no list if what must stay on is too much by itself" with scenarios {
-  file = tacos_keeping(["Fridge", "Freezer"], 2500, 2699)
+  file = taco_truck(continuous: 2500, surge: 2699, staying: ["Fridge", "Freezer"])
   expect_output(file, 1, """
     NOT SAFE in any order.
 
@@ -899,19 +885,16 @@ test "\"must stay on\" has to be the last field" with scenarios {
 }
 
 test "a name can't pass for the compressor label" with scenarios {
-  file = tacos.utf8_lossy()
-    .replace("surge 6500", "surge 5500")
-    .replace(
-      "Fridge: running 400, starting 1200, compressor",
-      "Fridge (compressor): running 400, starting 1200, no compressor",
-    )
+  line = "Fridge (compressor): running 400, starting 1200, no compressor"
+  file = taco_truck(surge: 5500, retyped: ("Fridge", line))
   message = "the name says \"(compressor)\", but the line says \"no compressor\". "
     + "The two disagree, so change the one that's wrong"
   expect_mistake(file, 4, message)
 }
 
 test "the mark before the colon gets no verdict" with scenarios {
-  file = tacos.utf8_lossy().replace("Blender:", "Blender, restarted by hand:")
+  line = "Blender, restarted by hand: running 700, starting 1400, no compressor"
+  file = taco_truck(retyped: ("Blender", line))
   expect_mistake(file, 8, "\"restarted by hand\" belongs at the end of the line, not in the name")
 }
 
@@ -1049,7 +1032,7 @@ test "a name may begin with # and a digit, or have # or // further in" with scen
 }
 
 test "lost output exits with 3" with scenarios {
-  with_file(tacos.utf8_lossy(), () => {
+  with_file(taco_truck(), () => {
     process = start_command("truck.txt")
     process.close_output()
     expect process.wait_for_exit(1m) == 3
