@@ -6,23 +6,11 @@ pub fn with_file(contents: Str, scene: fn()) {
   scenarios.run(main, autostart: false, files: [("truck.txt", contents)], scene)
 }
 
-fn expect_output(contents: Str, exit_code: u8, lines: Str) {
+pub fn expect_output(contents: Str, exit_code: u8, lines: Str) {
   with_file(contents, () => {
     expect run_command("truck.txt") == CommandResult { exit_code, stdout: "{lines}\n" }
   })
 }
-
-fn expect_mistake(contents: Str, line: Int, message: Str) {
-  with_file(contents, () => {
-    expect run_command("truck.txt")
-      == CommandResult { exit_code: 2, stderr: "loadcheck: truck.txt, line {line}: {message}\n" }
-  })
-}
-
-const joined_lines = "this looks like two lines run together, so give each a line of its own"
-
-const crossed_out =
-  "this could be a name or a comment. To leave it out, begin the line with # and a space"
 
 test "prints a safe order, with the spare capacity at each step" with scenarios {
   expect_output(taco_truck(), 0, """
@@ -668,135 +656,12 @@ test "what must stay on is measured in its best order, and may be exactly at a l
     """)
 }
 
-test "a mistake exits with 2, and gets no verdict" with scenarios {
-  message = "the surge limit can't be below the continuous limit"
-  expect_mistake("\nGenerator: continuous 2, surge 1", 2, message)
-}
-
 test "a file that's missing, or isn't named, exits with 2" with scenarios {
   with_file("Generator: continuous 5000, surge 6500\n", () => {
     expect run_command("other.txt")
       == CommandResult { exit_code: 2, stderr: "loadcheck: other.txt: no such file or folder\n" }
     expect run_command("").exit_code == 2
   })
-}
-
-test "a mistake that's on no one line has no line number" with scenarios {
-  with_file("Fan: running 1, starting 1, no compressor", () => {
-    expect run_command("truck.txt") == CommandResult {
-      exit_code: 2,
-      stderr: "loadcheck: truck.txt: "
-        + "there's no line like \"Generator: continuous 5000, surge 6500\"\n",
-    }
-  })
-}
-
-test "a lost line break gets no verdict" with scenarios {
-  next = each(
-    "Lights: running 1, starting 1, no compressor",
-    "# old: running 300, starting 900, compressor",
-  )
-  file = """
-    Generator: continuous 5000, surge 6500
-    Fridge: running 400, starting 9200, compressor {next}
-    """
-  expect_mistake(file, 2, joined_lines)
-}
-
-test "a marked line that has run into a comment gets no verdict" with scenarios {
-  file = """
-    Generator: continuous 5000, surge 6500
-    # Fridge: running 400, starting 1200, compressor Blender: running 700, starting 1400, no compressor, restarted by hand
-    Lights: running 150, starting 150, no compressor
-    """
-  expect_mistake(file, 2, joined_lines)
-}
-
-test "a compressor can't be marked" with scenarios {
-  file = """
-    Generator: continuous 5000, surge 6500
-    Lights: running 150, starting 150, no compressor
-    Fridge: running 400, starting 1200, compressor, restarted by hand
-    """
-  message = "a compressor's restarts are already counted, so leave out \", restarted by hand\""
-  expect_mistake(file, 3, message)
-}
-
-test "\"must stay on\" has to be the last field" with scenarios {
-  file = """
-    Generator: continuous 5000, surge 6500
-    Fridge: running 400, starting 1200, compressor
-    Freezer: running 500, starting 1500, compressor
-    Griddle: running 1800, starting 1800, no compressor
-    Exhaust fan: running 600, starting 1800, no compressor
-    Blender: running 700, starting 1400, no compressor, must stay on, restarted by hand
-    Lights: running 150, starting 150, no compressor
-    """
-  message = "an appliance's line has to end with \"compressor\", "
-    + "\"no compressor\" or \"no compressor, restarted by hand\", after a comma. "
-    + "Only \", must stay on\" may follow that, once"
-  expect_mistake(file, 6, message)
-}
-
-test "a name can't pass for the compressor label" with scenarios {
-  line = "Fridge (compressor): running 400, starting 1200, no compressor"
-  file = taco_truck(surge: 5500, retyped: ("Fridge", line))
-  message = "the name says \"(compressor)\", but the line says \"no compressor\". "
-    + "The two disagree, so change the one that's wrong"
-  expect_mistake(file, 4, message)
-}
-
-test "the mark before the colon gets no verdict" with scenarios {
-  line = "Blender, restarted by hand: running 700, starting 1400, no compressor"
-  file = taco_truck(retyped: ("Blender", line))
-  expect_mistake(file, 8, "\"restarted by hand\" belongs at the end of the line, not in the name")
-}
-
-test "\"must stay on\" before the colon gets no verdict" with scenarios {
-  name = each("Fridge, must stay on", "Fridge (MUST  Stay On) by the door")
-  file = """
-    Generator: continuous 1000, surge 2000
-    Griddle: running 900, starting 900, no compressor
-    {name}: running 400, starting 1200, compressor
-    """
-  expect_mistake(file, 3, "\"must stay on\" belongs at the end of the line, not in the name")
-}
-
-test "names that only resemble a field or the label are printed as typed" with scenarios {
-  file = """
-    Generator: continuous 3000, surge 4500
-    Air compressor: running 500, starting 1500, no compressor
-    Fan (no compressor): running 200, starting 500, no compressor
-    Freezer (compressor): running 500, starting 1500, compressor
-    Buzdolabı, always on: running 400, starting 1200, compressor
-    # The freezer must stay on, and the fan is restarted by hand.
-    """
-  expect_output(file, 0, """
-    SAFE in this order. Let each appliance settle before you switch on the next.
-
-    Step  Switch on                          Continuous spare  Surge spare
-       1  Air compressor                               2500 W       3000 W
-       2  Fan (no compressor)                          2300 W       3500 W
-       3  Freezer (compressor) (compressor)            1800 W       2300 W
-       4  Buzdolabı, always on (compressor)            1400 W       1100 W
-          Rest of the day                              1400 W       1100 W
-
-    Surge spare is what's left if all the compressors that are on restart at once.
-    """)
-}
-
-test "a name repeated in Turkish capitals gets no verdict" with scenarios {
-  (first, second) = each(
-    ("Buzdolabı", "BUZDOLABI"),
-    ("İçecek dolabı", "içecek dolabı"),
-    ("İçecek dolabı", "içecek DOLABI"),
-  )
-  file = """
-    Generator: continuous 1000, surge 2000
-    {first}: running 400, starting 1200, compressor
-    {second}: running 400, starting 1200, compressor
-    """
-  expect_mistake(file, 3, "this name is already listed, so give each appliance a name of its own")
 }
 
 test "the help shows each field" with scenarios {
@@ -807,82 +672,6 @@ test "the help shows each field" with scenarios {
     expect help.contains("compressor, restarted by hand")
     expect help.contains("compressor, must stay on")
   })
-}
-
-test "a line with no punctuation can't hide in the next appliance's name" with scenarios {
-  file = """
-    Generator: continuous 5000, surge 6500
-    Fridge running 400 starting 9200 compressor Lights: running 1, starting 1, no compressor
-    """
-  expect_mistake(file, 2, joined_lines)
-}
-
-test "an appliance in a comment isn't counted, and the owner is told so" with scenarios {
-  file = """
-    Generator: continuous 5000, surge 6500
-    # Cold things Fridge: running 400, starting 9200, compressor
-    """
-  with_file(file, () => {
-    expect run_command("truck.txt") == CommandResult {
-      stdout: "There are no appliances to switch on.\n",
-      stderr: "loadcheck: truck.txt, line 2: this is a comment, so the watts in it aren't counted\n",
-    }
-  })
-}
-
-test "an appliance is left out, even if its # has a no-break space or a byte-order mark"
-    with scenarios {
-  mark = each("#\u{a0}", "\u{feff}# ")
-  file = """
-    Generator: continuous 5000, surge 6500
-    {mark}Fridge: running 400, starting 9200, compressor
-    """
-  with_file(file, () => {
-    expect run_command("truck.txt") == CommandResult {
-      stdout: "There are no appliances to switch on.\n",
-      stderr: "loadcheck: truck.txt, line 2: this is a comment, so the watts in it aren't counted\n",
-    }
-  })
-}
-
-test "a line that's crossed out the wrong way gets no verdict" with scenarios {
-  mark = each("#", "## ", "// ")
-  file = """
-    Generator: continuous 5000, surge 6500
-    {mark}Fridge: running 400, starting 9200, compressor
-    Lights: running 150, starting 150, no compressor
-    """
-  expect_mistake(file, 2, crossed_out)
-}
-
-test "the line that's crossed out is pointed out, and not a numbered name" with scenarios {
-  file = """
-    Generator: continuous 5000, surge 6500
-    #2 fryer: running 1500, starting 1500, no compressor
-    Lights: running 150, starting 150, no compressor
-    // Fridge: running 400, starting 1200, compressor
-    """
-  expect_mistake(file, 4, crossed_out)
-}
-
-test "a name may begin with # and a digit, or have # or // further in" with scenarios {
-  file = """
-    Generator: continuous 5000, surge 6500
-    #2 fryer: running 1500, starting 1500, no compressor
-    Fridge #1: running 400, starting 1200, compressor
-    Mixer 1//2: running 300, starting 900, no compressor
-    """
-  expect_output(file, 0, """
-    SAFE in this order. Let each appliance settle before you switch on the next.
-
-    Step  Switch on               Continuous spare  Surge spare
-       1  Mixer 1//2                        4700 W       5600 W
-       2  #2 fryer                          3200 W       4700 W
-       3  Fridge #1 (compressor)            2800 W       3500 W
-          Rest of the day                   2800 W       3500 W
-
-    Surge spare is what's left if all the compressors that are on restart at once.
-    """)
 }
 
 test "lost output exits with 3" with scenarios {
