@@ -45,3 +45,10 @@ pub fn file_for(truck: Truck) -> Text {
 
   text
 }
+
+// The lines for `count` appliances that are alike, numbered from 1.
+pub fn numbered(name: Str, count: Size, watts: Int) -> Text {
+  List
+    .filled_by(count, at => "{name} {at + 1}: running {watts}, starting {watts}, no compressor\n")
+    .join("")
+}
