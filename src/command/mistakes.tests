@@ -30,6 +30,34 @@ test "a mistake that's on no one line has no line number" with scenarios {
   })
 }
 
+test "only the first mistake is reported" with scenarios {
+  file = """
+    Generator: continuous 5000, surge 6500
+    Freezer: running 500, starting 1,500, compressor
+    Fridge: running 1200, starting 400, compressor
+    """
+  expect_mistake(file, 2, "write watts as a whole number, with only digits, like 1500")
+}
+
+test "starting watts can't be below running watts" with scenarios {
+  file = """
+    Generator: continuous 5000, surge 6500
+    Lights: running 150, starting 150, no compressor
+    Fridge: running 1200, starting 400, compressor
+    """
+  expect_mistake(file, 3, "starting watts can't be below running watts, since they include them")
+}
+
+test "a second generator is pointed out, counting the blank lines before it" with scenarios {
+  file = """
+    Generator: continuous 5000, surge 6500
+    Lights: running 150, starting 150, no compressor
+
+    Generator: continuous 3000, surge 3500
+    """
+  expect_mistake(file, 4, "the generator is already listed")
+}
+
 test "a compressor can't be marked" with scenarios {
   file = """
     Generator: continuous 5000, surge 6500

@@ -2,6 +2,23 @@
 import server/scenarios { CommandResult, run_command }
 import ../main { expect_output, with_file }
 
+test "a file from Windows, in any case and spacing, may end with its generator" with scenarios {
+  file = "\u{feff}# Saturday\r\n\r\n"
+    + "Fridge:\tRUNNING 400 ,Starting  1200, Compressor\r\n"
+    + "Roof: fan: running 600, starting 1800, NO COMPRESSOR\r\n"
+    + "generator: Continuous 1000, Surge 3000"
+  expect_output(file, 0, """
+    SAFE in this order. Let each appliance settle before you switch on the next.
+
+    Step  Switch on            Continuous spare  Surge spare
+       1  Roof: fan                       400 W       1200 W
+       2  Fridge (compressor)               0 W       1200 W
+          Rest of the day                   0 W       1200 W
+
+    Surge spare is what's left if all the compressors that are on restart at once.
+    """)
+}
+
 test "names that only resemble a field or the label are printed as typed" with scenarios {
   file = """
     Generator: continuous 3000, surge 4500
@@ -45,6 +62,24 @@ test "a name may begin with # and a digit, or have # or // further in" with scen
     """)
 }
 
+test "a line counts once, even if its name has a quantity or begins with ;" with scenarios {
+  file = """
+    Generator: continuous 2200, surge 3000
+    2 x Fridge: running 400, starting 1200, compressor
+    ; Griddle: running 1800, starting 1800, no compressor
+    """
+  expect_output(file, 0, """
+    SAFE in this order. Let each appliance settle before you switch on the next.
+
+    Step  Switch on                Continuous spare  Surge spare
+       1  2 x Fridge (compressor)            1800 W       1800 W
+       2  ; Griddle                             0 W          0 W
+          Rest of the day                       0 W          0 W
+
+    Surge spare is what's left if all the compressors that are on restart at once.
+    """)
+}
+
 test "an appliance in a comment isn't counted, and the owner is told so" with scenarios {
   file = """
     Generator: continuous 5000, surge 6500
@@ -60,7 +95,7 @@ test "an appliance in a comment isn't counted, and the owner is told so" with sc
 
 test "an appliance is left out, even if its # has a no-break space or a byte-order mark"
     with scenarios {
-  mark = each("#\u{a0}", "\u{feff}# ")
+  mark = each("# ", "#\u{a0}", "\u{feff}# ")
   file = """
     Generator: continuous 5000, surge 6500
     {mark}Fridge: running 400, starting 9200, compressor

@@ -18,6 +18,26 @@ test "refuses a load over the continuous limit" with scenarios {
     """)
 }
 
+test "refuses a motor that can't start even with nothing else on" with scenarios {
+  file = """
+    Generator: continuous 2000, surge 2500
+    Lights: running 150, starting 150, no compressor
+    Dough mixer: running 900, starting 2700, no compressor
+    """
+  expect_output(file, 1, """
+    NOT SAFE in any order.
+
+    The surge limit of 2500 W is exceeded by 200 W.
+    Even in the best order, the load reaches 2700 W
+    when Dough mixer starts, with nothing else on.
+
+    Unplug any ONE of these, and check again for the order:
+
+      Appliance    Running  Starting
+      Dough mixer    900 W    2700 W
+    """)
+}
+
 test "refuses compressors that overload the generator only if they restart together"
     with scenarios {
   file = """
