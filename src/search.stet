@@ -1,4 +1,5 @@
 // Finds the best list to unplug from a small truck, by trying every list.
+import ./leaving_out { start_is_safe }
 import ./planner {
   added_by_hand, is_most_by_hand, last_fits, released, releases_most_first, reserved,
   sorted_order_decides,
@@ -7,8 +8,7 @@ import ./preference {
   compressors_in, is_lighter, is_lightest, keeps_earlier, may_go, staying_in, wins_ties,
 }
 import ./safety { is_impossible, is_safe, restart_load, running_load }
-import ./truck { Appliance, Generator, Load }
-import ./unplug { Split }
+import ./truck { Appliance, Generator, Load, Split }
 
 part proofs/search
 

@@ -21,3 +21,6 @@ pub data Appliance {
 } where running <= starting and not (has_compressor and is_marked)
 
 pub data Truck { generator: Generator, appliances: List<Appliance> }
+
+// A truck's appliances, divided into those to keep and those to unplug.
+pub data Split { kept: List<Appliance>, unplugged: List<Appliance> }

@@ -1,4 +1,5 @@
 // Works out what the owner can unplug to make an overloaded truck safe.
+import ./leaving_out { more_never_helps, safe_without, start_is_safe, staying_is_safe }
 import ./planner {
   Plan, Spare, added_by_hand, has_true_figures, is_best_spare, is_most_by_hand, loads_fit, measure,
   released, releases_most_first, reserved, sorted_order_decides, sorted_spare_is_best, still_sorted,
@@ -8,8 +9,8 @@ import ./safety {
   day_within, hand_restart_load, is_impossible, is_safe, restart_load, running_load, starting_load,
   surges_within,
 }
-import ./search { start_is_safe }
-import ./truck { Appliance, Generator, Load }
+import ./search
+import ./truck { Appliance, Generator, Load, Split }
 
 part proofs/unplug
 
@@ -148,8 +149,6 @@ fn is_enough_alone(plan: Plan, generator: Generator) -> List<Bool> {
 
   is_enough
 }
-
-pub data Split { kept: List<Appliance>, unplugged: List<Appliance> }
 
 spec fn none_could_stay(unplugged: [Appliance], kept: [Appliance], generator: Generator) -> Bool {
   every each in unplugged { is_impossible(kept + [each], generator) }

@@ -189,12 +189,6 @@ spec fn is_cost(figures: (Int, Int, Int), order: [Candidate], choice: Int) -> Bo
   figures.0 == list.size and figures.1 == compressors_in(list) and figures.2 == choice
 }
 
-// An order that has overloaded the generator can't be saved by what comes later.
-pub proof fn start_is_safe(start: [Appliance], rest: [Appliance], generator: Generator) {
-  require is_safe(start + rest, generator)
-  claim is_safe(start, generator)
-}
-
 // One turn of `rest_fits`: what the next appliance adds, and when that's still safe.
 proof fn one_more(
   order: [Candidate],

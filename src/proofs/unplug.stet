@@ -1,24 +1,6 @@
 // What leaving an appliance out, or adding one, does to a truck.
 part of unplug
 
-// Leaving one appliance out lightens just the steps after it, and the rest of the day.
-proof fn safe_without(order: [Appliance], generator: Generator, at: Int) {
-  require 0 <= at < order.size
-  claim is_safe(order.without(at), generator)
-    == (running_load(order) - order[at].running <= generator.continuous
-      and day_within(order.without(at), generator.surge)
-      and (every step in 0..at { starting_load(order, step) <= generator.surge })
-      and every step in at + 1..order.size {
-        starting_load(order, step) - reserved(order[at]) <= generator.surge
-      })
-
-  rest = order.without(at)
-
-  prove every step in at + 1..order.size {
-    starting_load(order, step) - reserved(order[at]) == starting_load(rest, step - 1)
-  }
-}
-
 // The worst marked restart sets the peak for the rest of the day. So leaving out any other
 // appliance lowers that peak by just what it reserved.
 proof fn day_without(plan: Plan, generator: Generator, at: Int) {
@@ -43,37 +25,6 @@ proof fn rest_needs_no_new_order(order: [Appliance], generator: Generator, at: I
   claim is_safe(order.without(at), generator) != is_impossible(order.without(at), generator)
 
   sorted_order_decides(order.without(at), order.without(at), generator)
-}
-
-// If a truck is impossible, so is that truck with one more appliance.
-proof fn more_never_helps(
-  fewer: [Appliance],
-  added: Appliance,
-  more: [Appliance],
-  generator: Generator,
-) {
-  require is_impossible(fewer, generator), is_permutation(more, fewer + [added])
-  claim is_impossible(more, generator)
-
-  prove every order: [Appliance] {
-    if is_permutation(order, more) { not is_safe(order, generator) }
-  } by {
-    order_with_more_fails(fewer, added, order, generator)
-  }
-}
-
-proof fn order_with_more_fails(
-  fewer: [Appliance],
-  added: Appliance,
-  order: [Appliance],
-  generator: Generator,
-) {
-  require is_impossible(fewer, generator), is_permutation(order, fewer + [added])
-  claim not is_safe(order, generator)
-
-  at = order.find(added) else 0
-  prove is_permutation(order.without(at), fewer)
-  safe_without(order, generator, at)
 }
 
 // If one of the list could have stayed, the list without it would be lighter.
@@ -119,21 +70,6 @@ proof fn others_cannot_help(appliances: [Appliance], generator: Generator) {
     permutation_filter(kept + list, appliances, each => each.must_stay_on)
     prove staying_in(kept + list) == staying_in(kept)
     if is_safe(kept, generator) { staying_is_safe(kept, generator, kept.size) }
-  }
-}
-
-// A safe order is still safe with the others taken out, one at a time from the end.
-proof fn staying_is_safe(order: [Appliance], generator: Generator, count: Int) {
-  require is_safe(order, generator), 0 <= count <= order.size
-  require every at in count..order.size { order[at].must_stay_on }
-  claim is_safe(staying_in(order), generator)
-  decreases count
-
-  if count > 0 and order[count - 1].must_stay_on {
-    staying_is_safe(order, generator, count - 1)
-  } else if count > 0 {
-    safe_without(order, generator, count - 1)
-    staying_is_safe(order.without(count - 1), generator, count - 1)
   }
 }
 
