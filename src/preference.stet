@@ -1,6 +1,6 @@
 // Which of the lists that would make a truck work its owner would rather unplug. Only claims use
 // this module, and it shares no code with the search that it judges.
-import ./safety { is_safe }
+import ./safety { is_impossible, is_safe }
 import ./truck { Appliance, Generator }
 
 pub spec fn staying_in(list: [Appliance]) -> [Appliance] { list.filter(each => each.must_stay_on) }
@@ -8,6 +8,15 @@ pub spec fn staying_in(list: [Appliance]) -> [Appliance] { list.filter(each => e
 // Whether the owner may be told to unplug all of these.
 pub spec fn may_go(list: [Appliance]) -> Bool {
   every each in list { not each.must_stay_on }
+}
+
+// Whether putting back any one of `unplugged` leaves no safe order.
+pub spec fn none_could_stay(
+  unplugged: [Appliance],
+  kept: [Appliance],
+  generator: Generator,
+) -> Bool {
+  every each in unplugged { is_impossible(kept + [each], generator) }
 }
 
 pub spec fn compressors_in(list: [Appliance]) -> Int { list.count(each => each.has_compressor) }
