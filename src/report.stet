@@ -123,14 +123,14 @@ fn advice(plan: Plan, listed: [Appliance], generator: Generator) -> Text {
     :all(split) => "Unplugging just {one} isn't enough. Here is one choice that works.\n"
       + "Unplug ALL of these, and check again for the order:\n\n"
       + appliance_table(split.unplugged)
-    :no_list(alone) =>
+    :no_list(spare) =>
       "By itself it's too much for the generator, so unplugging other things can't help.\n"
-        + exceeded_alone("continuous", alone.continuous)
-        + exceeded_alone("surge", alone.surge)
+        + exceeded_by_staying("continuous", spare.continuous)
+        + exceeded_by_staying("surge", spare.surge)
   }
 }
 
-fn exceeded_alone(limit_name: Str, spare: Load) -> Text {
+fn exceeded_by_staying(limit_name: Str, spare: Load) -> Text {
   if spare >= 0 { return "" }
   "With nothing else on, it exceeds the {limit_name} limit by {watts(-spare)}.\n"
 }

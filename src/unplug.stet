@@ -1,20 +1,21 @@
 // Works out what the owner can unplug to make an overloaded truck safe.
 import ./greedy
-import ./leaving_out { safe_without, staying_is_safe }
+import ./leaving_out { staying_is_safe }
 import ./planner {
-  Plan, Spare, has_true_figures, is_best_spare, loads_fit, measure, releases_most_first, reserved,
+  Plan, Spare, has_true_figures, is_best_spare, loads_fit, measure, releases_most_first,
   sorted_order_decides, sorted_spare_is_best,
 }
 import ./preference { is_lightest, may_go, none_could_stay, staying_in, wins_ties }
-import ./safety { day_within, is_impossible, is_safe }
+import ./safety { is_impossible, is_safe }
 import ./search
+import ./single_choices
 import ./truck { Appliance, Generator, Split }
 
 part proofs/unplug
 
 // Unplug any one of these appliances, or all of them. There's no list if what must stay on is too
-// much by itself. `alone` is then the least spare in its best order, with nothing else on.
-pub type Advice = any_one(List<Appliance>) | all(Split) | no_list(alone: Spare)
+// much by itself. `staying_spare` is then its least spare in its best order, with nothing else on.
+pub type Advice = any_one(List<Appliance>) | all(Split) | no_list(staying_spare: Spare)
 
 // `listed` has the plan's appliances in the file's order.
 pub fn advise(plan: Plan, listed: [Appliance], generator: Generator) -> Advice {
@@ -31,13 +32,13 @@ pub fn advise(plan: Plan, listed: [Appliance], generator: Generator) -> Advice {
   claim if result is :no_list(_) { no_list_works(listed, generator) }
 
   // It's then over at least one limit, by exactly the figures given.
-  claim if result is :no_list(alone) {
-    not alone.is_enough() and is_best_spare(alone, staying_in(listed), generator)
+  claim if result is :no_list(spare) {
+    not spare.is_enough() and is_best_spare(spare, staying_in(listed), generator)
   }
 
   // Those are far too small to overflow a Load when they're printed.
-  claim if result is :no_list(alone) {
-    min(alone.continuous, alone.surge) >= -listed.size * Int.max_value()
+  claim if result is :no_list(spare) {
+    min(spare.continuous, spare.surge) >= -listed.size * Int.max_value()
   }
 
   // Otherwise, "Unplugging just one isn't enough" is said exactly when it's true of every order.
@@ -90,18 +91,7 @@ pub fn advise(plan: Plan, listed: [Appliance], generator: Generator) -> Advice {
     return :no_list(staying.least)
   }
 
-  is_enough = is_enough_alone(plan, generator)
-  prove every at in 0..plan.order.size {
-    is_enough[at] != is_impossible(plan.order.without(at), generator)
-  } by {
-    rest_needs_no_new_order(plan.order, generator, at)
-  }
-
-  var choices = List<Appliance>()
-  for at, appliance in plan.order {
-    if is_enough[at] and not appliance.must_stay_on { choices.push(appliance) }
-  }
-
+  choices = single_choices.find(plan, generator)
   if not choices.is_empty() { return :any_one(choices) }
   if listed.size > search.max_appliances {
     return :all(greedy.keep_what_fits(plan.order, generator))
@@ -110,44 +100,6 @@ pub fn advise(plan: Plan, listed: [Appliance], generator: Generator) -> Advice {
   split = search.unplug_fewest(listed, generator)
   proof lightest_needs_each(split.unplugged, split.kept, listed, generator)
   :all(split)
-}
-
-// Says, for each appliance in the plan's order, whether the rest are safe without it. Leaving one
-// out does nothing for the steps before it, and gives what it reserved to all that comes after.
-fn is_enough_alone(plan: Plan, generator: Generator) -> List<Bool> {
-  proved require has_true_figures(plan, generator), releases_most_first(plan.order)
-  claim result.size == plan.order.size
-  claim every at in 0..result.size { result[at] == is_safe(plan.order.without(at), generator) }
-
-  first_overload = plan.steps.find_where(step => step.surge < 0) else plan.steps.size
-  worst_marked = plan.worst_marked()
-  var is_enough = List.filled(plan.order.size, false)
-  var least_after = plan.rest_of_day.surge
-  for at, appliance in reverse plan.order {
-    invariant every done in at..plan.order.size {
-      is_enough[done] == is_safe(plan.order.without(done), generator)
-    }
-
-    invariant least_after <= plan.rest_of_day.surge
-    invariant every later in at..plan.steps.size { least_after <= plan.steps[later].surge }
-    invariant least_after == plan.rest_of_day.surge
-      or any later in at..plan.steps.size { least_after == plan.steps[later].surge }
-
-    proof safe_without(plan.order, generator, at)
-    proof day_without(plan, generator, at)
-    is_enough[at] = if at == worst_marked {
-      // The rest of the day then depends on the next worst, which the plan has no figure for.
-      measure(plan.order[..at] + plan.order[at + 1..], generator).is_safe()
-    } else {
-      at <= first_overload
-        and least_after + reserved(appliance) >= 0
-        and plan.rest_of_day.continuous + appliance.running >= 0
-    }
-
-    least_after = min(least_after, plan.steps[at].surge)
-  }
-
-  is_enough
 }
 
 spec fn no_list_works(appliances: [Appliance], generator: Generator) -> Bool {
