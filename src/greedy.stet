@@ -1,13 +1,10 @@
 // Finds a list to unplug from a truck that's too large to search, by keeping what fits in turn.
 import ./leaving_out { more_never_helps, start_is_safe }
-import ./planner {
-  added_by_hand, is_most_by_hand, releases_most_first, reserved, sorted_order_decides, still_sorted,
-}
+import ./load { Need, Room, is_need, is_room_after, need_fits, need_grows }
+import ./planner { releases_most_first, sorted_order_decides, still_sorted }
 import ./preference { may_go, none_could_stay, staying_in }
-import ./safety {
-  day_within, is_impossible, is_safe, restart_load, running_load, starting_load, surges_within,
-}
-import ./truck { Appliance, Generator, Load, Split }
+import ./safety { is_impossible, is_safe }
+import ./truck { Appliance, Generator, Split }
 
 part proofs/greedy
 
@@ -22,19 +19,16 @@ pub fn keep_what_fits(order: [Appliance], generator: Generator) -> Split {
 
   later = staying_after(order)
   var kept = List<Appliance>(), unplugged = List<Appliance>()
-  var continuous_spare: Load = generator.continuous, surge_spare: Load = generator.surge
-  var most_by_hand = 0
+  var room = Room(generator)
   for at, appliance in order {
     invariant is_permutation(kept + unplugged, order[..at])
-    invariant continuous_spare == generator.continuous - running_load(kept)
-    invariant surge_spare == generator.surge - restart_load(kept)
     invariant none_could_stay(unplugged, kept + staying_in(order[at..]), generator)
 
     // What must stay on always fits, so it needs no test of its own.
     invariant may_go(unplugged)
 
     // A marked appliance that's unplugged needs no room to restart.
-    invariant is_most_by_hand(most_by_hand, kept)
+    invariant is_room_after(room, kept, generator)
 
     // An appliance is only kept if it fits, so what's kept is safe all along, along with the rest
     // of what must stay on.
@@ -49,17 +43,13 @@ pub fn keep_what_fits(order: [Appliance], generator: Generator) -> Split {
     proof need_grows(later[at], appliance, staying)
     proof start_is_safe(kept, staying_in(order[at..]), generator)
 
-    // It has to start, as does what must stay on after it. Then they have to leave room for the
-    // marked ones that are kept to restart.
+    // It has to fit along with what must stay on after it.
     need = later[at].with_first(appliance)
-    proof need_fits(kept, [appliance] + staying, need, most_by_hand, generator)
-    surge_needed = max(need.surge, need.reserved + most_by_hand)
-    if need.running <= continuous_spare and surge_needed <= surge_spare {
+    proof need_fits(kept, room, [appliance] + staying, need, generator)
+    if room.fits(need) {
       proof still_none_could_stay(unplugged, kept, appliance, staying, generator)
       kept.push(appliance)
-      continuous_spare -= appliance.running
-      surge_spare -= reserved(appliance)
-      most_by_hand = max(most_by_hand, added_by_hand(appliance))
+      room.switch_on(appliance)
     } else {
       proof sorted_with_staying(order, at, kept)
       proof sorted_order_decides(
@@ -91,20 +81,4 @@ fn staying_after(order: [Appliance]) -> List<Need> {
   }
 
   needs
-}
-
-// What some appliances take from the generator, if they're switched on in turn. `surge` is their
-// highest load, at a step or at a marked restart.
-data Need { running: Load = 0, reserved: Load = 0, surge: Load = 0 }
-
-// The need if `first` goes on before all of them.
-fn Need.with_first(self, first: Appliance) -> Need {
-  Need {
-    running: @running + first.running,
-    reserved: @reserved + reserved(first),
-    surge: max(
-      Load(first.starting),
-      max(@surge, @reserved + added_by_hand(first)) + reserved(first),
-    ),
-  }
 }

@@ -1,5 +1,5 @@
 // Why leaving appliances out never makes a truck less safe. Only proofs use this module.
-import ./planner { reserved }
+import ./load { reserved }
 import ./preference { staying_in }
 import ./safety { day_within, is_impossible, is_safe, running_load, starting_load }
 import ./truck { Appliance, Generator }

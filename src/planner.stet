@@ -1,36 +1,18 @@
 // Chooses the order for switching appliances on, and works out the spare capacity at each step.
+import ./load { Room, Spare, is_room_after, released, reserved }
 import ./safety {
   day_within, hand_restart_load, is_impossible, is_safe, restart_load, running_load, runs_within,
   starting_load, surges_within,
 }
-import ./truck { Appliance, Generator, Load, Watts }
+import ./truck { Appliance, Generator }
 
 part proofs/planner
-
-// How far the load is below each of the generator's limits. It's negative for an overload.
-pub data Spare { continuous: Load, surge: Load }
-
-pub fn Spare.is_enough(self) -> Bool { @continuous >= 0 and @surge >= 0 }
 
 pub data Plan {
   order: List<Appliance>,
   steps: List<Spare>,  // one for each appliance in `order`
   rest_of_day: Spare,  // allows for the worst marked restart
   least: Spare,        // the least under each limit, at any time
-}
-
-// The most that an appliance can draw once it's on. A compressor may restart at any moment, so its
-// starting watts are never free for anything else.
-pub fn reserved(appliance: Appliance) -> Watts {
-  if appliance.has_compressor { appliance.starting } else { appliance.running }
-}
-
-// The watts that an appliance needs to start, and then gives back for good.
-pub fn released(appliance: Appliance) -> Watts { appliance.starting - reserved(appliance) }
-
-// The watts that a marked appliance adds to the load whenever it's started again.
-pub fn added_by_hand(appliance: Appliance) -> Watts {
-  if appliance.is_marked { released(appliance) } else { 0 }
 }
 
 // A step's peak is all that's reserved so far, this appliance included, plus what it releases. The
@@ -50,26 +32,19 @@ pub fn measure(take order: List<Appliance>, generator: Generator) -> Plan {
   claim has_true_figures(result, generator)
 
   var steps = List<Spare>()
-  var settled = Spare { continuous: generator.continuous, surge: generator.surge }
-  var least_surge = settled.surge, most_by_hand = 0
+  var room = Room(generator)
+  var least_surge = room.spare.surge
   for at, appliance in order {
-    // Between steps, the surge spare already allows for every compressor that's on.
-    invariant settled.surge == generator.surge - restart_load(order[..at])
-    invariant is_most_by_hand(most_by_hand, order[..at])
+    invariant is_room_after(room, order[..at], generator)
 
-    step = Spare {
-      continuous: settled.continuous - appliance.running,
-      surge: settled.surge - appliance.starting,
-    }
-
+    step = room.while_starting(appliance)
     steps.push(step)
     least_surge = min(least_surge, step.surge)
-    most_by_hand = max(most_by_hand, added_by_hand(appliance))
-    settled = Spare { continuous: step.continuous, surge: settled.surge - reserved(appliance) }
+    room.switch_on(appliance)
   }
 
-  rest_of_day = Spare { ..settled, surge: settled.surge - most_by_hand }
-  least = Spare { ..settled, surge: min(least_surge, rest_of_day.surge) }
+  rest_of_day = room.rest_of_day()
+  least = Spare { ..rest_of_day, surge: min(least_surge, rest_of_day.surge) }
   Plan { order, steps, rest_of_day, least }
 }
 

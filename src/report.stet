@@ -1,8 +1,7 @@
 // Words a plan for the truck's owner.
 import unicode
-import ./planner {
-  Plan, Spare, has_true_figures, least_is_at_a_start, loads_fit, releases_most_first,
-}
+import ./load { Spare }
+import ./planner { Plan, has_true_figures, least_is_at_a_start, loads_fit, releases_most_first }
 import ./restarts
 import ./safety { is_safe }
 import ./truck { Appliance, Generator, Load }

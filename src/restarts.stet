@@ -1,5 +1,5 @@
 // Works out how to start an appliance again later in the day, if a safe order has no room for that.
-import ./planner { released, reserved }
+import ./load { released, reserved }
 import ./safety {
   Activity, draw, hand_restart_is_covered, hand_restart_load, is_safe, restart_load, starting_load,
   starts_only,

@@ -1,14 +1,12 @@
 // Finds the best list to unplug from a small truck, by trying every list.
 import ./leaving_out { start_is_safe }
-import ./planner {
-  added_by_hand, is_most_by_hand, last_fits, released, releases_most_first, reserved,
-  sorted_order_decides,
-}
+import ./load { Need, Room, is_room_after, need_fits, released }
+import ./planner { releases_most_first, sorted_order_decides }
 import ./preference {
   compressors_in, is_lighter, is_lightest, keeps_earlier, may_go, staying_in, wins_ties,
 }
-import ./safety { is_impossible, is_safe, restart_load, running_load }
-import ./truck { Appliance, Generator, Load, Split }
+import ./safety { is_impossible, is_safe }
+import ./truck { Appliance, Generator, Split }
 
 part proofs/search
 
@@ -113,27 +111,21 @@ fn cost(order: [Candidate], choice: Int) -> (Int, Int, Int) {
 fn rest_fits(order: [Candidate], choice: Int, generator: Generator) -> Bool {
   claim result == is_safe(kept_by(order, choice), generator)
 
-  var continuous_spare: Load = generator.continuous, surge_spare: Load = generator.surge
-  var most_by_hand = 0
+  var room = Room(generator)
   for at, each in order {
-    invariant continuous_spare == generator.continuous - running_load(kept_by(order[..at], choice))
-    invariant surge_spare == generator.surge - restart_load(kept_by(order[..at], choice))
-
     // Only the marked appliances that the choice keeps need room to restart.
-    invariant is_most_by_hand(most_by_hand, kept_by(order[..at], choice))
+    invariant is_room_after(room, kept_by(order[..at], choice), generator)
 
     // The loop stops at the first overload, so what's been kept so far is safe.
     invariant is_safe(kept_by(order[..at], choice), generator)
 
-    proof one_more(order, at, choice, most_by_hand, generator)
+    proof one_more(order, at, choice, generator)
     if unplugs(choice, each.bit) { continue }
 
-    appliance = each.appliance
-    if appliance.running > continuous_spare or appliance.starting > surge_spare { return false }
-    continuous_spare -= appliance.running
-    surge_spare -= reserved(appliance)
-    most_by_hand = max(most_by_hand, added_by_hand(appliance))
-    if most_by_hand > surge_spare { return false }
+    need = Need.of(each.appliance)
+    proof need_fits(kept_by(order[..at], choice), room, [each.appliance], need, generator)
+    if not room.fits(need) { return false }
+    room.switch_on(each.appliance)
   }
 
   true

@@ -1,8 +1,7 @@
 // Finds each appliance that the owner could unplug, with no other, to make the rest safe.
 import ./leaving_out { safe_without }
-import ./planner {
-  Plan, has_true_figures, measure, releases_most_first, reserved, sorted_order_decides,
-}
+import ./load { reserved }
+import ./planner { Plan, has_true_figures, measure, releases_most_first, sorted_order_decides }
 import ./safety { day_within, is_impossible, is_safe }
 import ./truck { Appliance, Generator }
 

@@ -1,8 +1,9 @@
 // Works out what the owner can unplug to make an overloaded truck safe.
 import ./greedy
 import ./leaving_out { staying_is_safe }
+import ./load { Spare }
 import ./planner {
-  Plan, Spare, has_true_figures, is_best_spare, loads_fit, measure, releases_most_first,
+  Plan, has_true_figures, is_best_spare, loads_fit, measure, releases_most_first,
   sorted_order_decides, sorted_spare_is_best,
 }
 import ./preference { is_lightest, may_go, none_could_stay, staying_in, wins_ties }

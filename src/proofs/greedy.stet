@@ -8,49 +8,6 @@ proof fn staying_from(order: [Appliance], at: Int) {
   claim staying_in(order[at..]) == if order[at].must_stay_on { [order[at]] + rest } else { rest }
 }
 
-// The last bound shows that a need is far too small to overflow a Load.
-spec fn is_need(need: Need, order: [Appliance]) -> Bool {
-  need.running == running_load(order)
-    and need.reserved == restart_load(order)
-    and surges_within(order, need.surge)
-    and not surges_within(order, need.surge - 1)
-    and 0 <= need.running <= need.reserved <= need.surge <= order.size * Int.max_value()
-}
-
-// Whatever goes first adds what it reserves to every later moment.
-proof fn surges_after(start: [Appliance], rest: [Appliance], limit: Int) {
-  claim surges_within(start + rest, limit)
-    == ((every step in 0..start.size { starting_load(start, step) <= limit })
-      and day_within(start, limit - restart_load(rest))
-      and surges_within(rest, limit - restart_load(start)))
-
-  prove every step in 0..start.size {
-    starting_load(start + rest, step) == starting_load(start, step)
-  }
-}
-
-proof fn need_grows(need: Need, first: Appliance, rest: [Appliance]) {
-  require is_need(need, rest), rest.size < 1 << 56
-  claim is_need(need.with_first(first), [first] + rest)
-}
-
-// The rest fit after `start` if they can run, can start, and leave room for its marked restarts.
-proof fn need_fits(
-  start: [Appliance],
-  rest: [Appliance],
-  need: Need,
-  most_by_hand: Int,
-  generator: Generator,
-) {
-  require is_safe(start, generator), is_most_by_hand(most_by_hand, start), is_need(need, rest)
-  claim is_safe(start + rest, generator)
-    == (running_load(start) + need.running <= generator.continuous
-      and restart_load(start) + need.surge <= generator.surge
-      and restart_load(start) + need.reserved + most_by_hand <= generator.surge)
-
-  surges_after(start, rest, generator.surge)
-}
-
 proof fn still_none_could_stay(
   unplugged: [Appliance],
   kept: [Appliance],

@@ -7,13 +7,6 @@ pub spec fn releases_most_first(order: [Appliance]) -> Bool {
   }
 }
 
-// Whether `watts` is the most that restarting one of the marked appliances adds, or 0 if there's
-// none.
-pub spec fn is_most_by_hand(watts: Int, on: [Appliance]) -> Bool {
-  (every each in on { added_by_hand(each) <= watts })
-    and (watts == 0 or any each in on { added_by_hand(each) == watts })
-}
-
 // The watts reserved by those appliances that release at least `amount`. It's the same in any
 // order.
 spec fn reserved_by_group(order: [Appliance], amount: Int) -> Int {
@@ -127,20 +120,6 @@ pub proof fn still_sorted(order: [Appliance], at: Int, picked: [Appliance]) {
   require releases_most_first(order), releases_most_first(picked), 0 <= at < order.size
   require every each in picked { order[..at].has(each) }
   claim releases_most_first(picked + [order[at]])
-}
-
-// One more appliance fits if it can run, can start, and leaves room for the worst marked restart.
-pub proof fn last_fits(
-  start: [Appliance],
-  last: Appliance,
-  most_by_hand: Int,
-  generator: Generator,
-) {
-  require is_safe(start, generator), is_most_by_hand(most_by_hand, start)
-  claim is_safe(start + [last], generator)
-    == (running_load(start) + last.running <= generator.continuous
-      and restart_load(start) + last.starting <= generator.surge
-      and restart_load(start) + reserved(last) + most_by_hand <= generator.surge)
 }
 
 // Whether appliances that release the same are in the file's order.

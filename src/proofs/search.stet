@@ -189,31 +189,15 @@ spec fn is_cost(figures: (Int, Int, Int), order: [Candidate], choice: Int) -> Bo
   figures.0 == list.size and figures.1 == compressors_in(list) and figures.2 == choice
 }
 
-// One turn of `rest_fits`: what the next appliance adds, and when that's still safe.
-proof fn one_more(
-  order: [Candidate],
-  at: Int,
-  choice: Int,
-  most_by_hand: Int,
-  generator: Generator,
-) {
-  require 0 <= at < order.size, is_safe(kept_by(order[..at], choice), generator)
-  require is_most_by_hand(most_by_hand, kept_by(order[..at], choice))
+// One turn of `rest_fits`: what's kept after it, which has to be safe if all that's kept is.
+proof fn one_more(order: [Candidate], at: Int, choice: Int, generator: Generator) {
+  require 0 <= at < order.size
 
   spec start = kept_by(order[..at], choice)
   spec next = kept_by(order[..at + 1], choice)
   claim next == if has_bit(choice, order[at].bit) { start } else { start + [order[at].appliance] }
   claim if is_safe(kept_by(order, choice), generator) { is_safe(next, generator) }
-  claim is_safe(start + [order[at].appliance], generator)
-    == (running_load(start) + order[at].appliance.running <= generator.continuous
-      and restart_load(start) + order[at].appliance.starting <= generator.surge
-      and restart_load(start) + reserved(order[at].appliance) + most_by_hand <= generator.surge)
-  claim is_most_by_hand(
-    max(most_by_hand, added_by_hand(order[at].appliance)),
-    start + [order[at].appliance],
-  )
 
-  last_fits(start, order[at].appliance, most_by_hand, generator)
   prove order == order[..at + 1] + order[at + 1..]
   if is_safe(kept_by(order, choice), generator) {
     start_is_safe(next, kept_by(order[at + 1..], choice), generator)
