@@ -1,8 +1,8 @@
 // Chooses the order for switching appliances on, and works out the spare capacity at each step.
 import ./load { Room, Spare, is_room_after, released, reserved }
 import ./safety {
-  day_within, hand_restart_load, is_impossible, is_safe, restart_load, running_load, runs_within,
-  starting_load, surges_within,
+  day_within, hand_restart_load, is_impossible, is_safe, restart_load, running_load, starting_load,
+  surges_within,
 }
 import ./truck { Appliance, Generator }
 
@@ -107,42 +107,20 @@ pub fn best_plan(appliances: [Appliance], generator: Generator) -> Plan {
   claim is_permutation(result.order, appliances)
   claim has_true_figures(result, generator)
   claim result.is_safe() == is_safe(result.order, generator)
-  claim result.is_safe() != is_impossible(appliances, generator)
   claim releases_most_first(result.order)
   claim keeps_file_order(result.order, appliances)
   claim never panics
 
-  order = best_order(appliances)
-  proof sorted_order_decides(order, appliances, generator)
-  measure(order, generator)
-}
+  // A setup is never called impossible when some order would work.
+  claim result.is_safe() != is_impossible(appliances, generator)
 
-// A setup is never called impossible when some order would work.
-pub proof fn finds_an_order_if_any_works(
-  appliances: [Appliance],
-  generator: Generator,
-  other: [Appliance],
-) {
-  require is_permutation(other, appliances), is_safe(other, generator)
-  claim best_plan(appliances, generator).is_safe()
-}
+  // A refusal never overstates an overload, since no order could do with less.
+  claim is_best_spare(result.least, appliances, generator)
 
-// A refusal never overstates an overload: whatever limits another order stays within, they're at
-// least what the plan says that the truck needs.
-pub proof fn no_order_needs_less(
-  appliances: [Appliance],
-  generator: Generator,
-  other: [Appliance],
-  continuous: Int,
-  surge: Int,
-) {
-  require is_permutation(other, appliances)
-  require runs_within(other, continuous), surges_within(other, surge)
-  claim generator.continuous - best_plan(appliances, generator).least.continuous <= continuous
-  claim generator.surge - best_plan(appliances, generator).least.surge <= surge
-
-  plan = best_plan(appliances, generator)
-  sorted_order_is_best(plan.order, other, surge)
+  plan = measure(best_order(appliances), generator)
+  proof sorted_order_decides(plan.order, appliances, generator)
+  proof sorted_spare_is_best(plan, appliances, generator)
+  plan
 }
 
 // Saying what must stay on never changes the verdict, the order or any figure.
