@@ -9,6 +9,7 @@
 //
 // Nothing has a default, since a load that's left out would make an unsafe order look safe.
 import unicode
+import ./spelling { as_seen, name_key }
 import ./truck { Appliance, Generator, Truck, Watts }
 
 pub table Problem   | message: Str {
@@ -41,7 +42,6 @@ pub data Reading { truck: Truck, comments_with_watts: List<Int> }
 
 const hand_mark = "restarted by hand"
 const stay_field = "must stay on"
-const dot_above: Char = '\u{307}'
 
 type Entry = nothing | comment_with_watts | generator(Generator) | appliance(Appliance)
 
@@ -148,35 +148,6 @@ fn check_name(name_as_seen: Str, has_compressor: Bool) {
   if lower.contains(hand_mark) { fail Problem.mark_in_name }
   if lower.contains(stay_field) { fail Problem.stay_in_name }
 }
-
-// The text as its owner sees it: with no invisible characters, and one plain space between words.
-fn as_seen(text: Str) -> Text {
-  var visible = ""
-  for char in text.chars {
-    if not unicode.is_default_ignorable(char) { visible.push_char(char) }
-  }
-
-  unicode.words(visible).join(" ")
-}
-
-// Two names are the same if their keys are. Turkish pairs I with ı and İ with i, so all four are
-// one letter here. Unicode's own key keeps ı apart, and turns İ into an i and a separate dot.
-fn name_key(name: Str) -> Text {
-  folded = unicode.name_key(as_seen(name))
-  if folded.is_ascii() { return folded }
-
-  var key = "", is_on_i = false
-  for char in unicode.nfd(folded).replace("ı", "i").chars {
-    if is_on_i and char == dot_above { continue }
-    is_on_i = char == 'i' or (is_on_i and goes_before_dot(char))
-    key.push_char(char)
-  }
-
-  key
-}
-
-// Whether it's an accent that Unicode puts between a letter and its dot, as it does those below.
-fn goes_before_dot(char: Char) -> Bool { unicode.nfd("{dot_above}{char}") == "{char}{dot_above}" }
 
 // Whether the line begins with a mark that could be meant for a comment, or be part of a name.
 fn may_be_crossed_out(line: Str) -> Bool {
