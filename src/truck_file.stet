@@ -9,6 +9,7 @@
 //
 // Nothing has a default, since a load that's left out would make an unsafe order look safe.
 import unicode
+import ./joined_lines { seems_joined, seems_to_give_watts }
 import ./spelling { as_seen, name_key }
 import ./truck { Appliance, Generator, Truck, Watts }
 
@@ -128,7 +129,7 @@ fn parse_line(bytes: [u8]) -> Entry {
   if line.starts_with("# ") { return parse_comment(line) }
 
   // A name may have colons, so after a lost line break it would swallow the whole line before it.
-  if has_two_entries(line) { fail Problem.joined_lines }
+  if seems_joined(line) { fail Problem.joined_lines }
 
   (label, details) = line.cut_last(':')
   fields = split_fields(details else "")
@@ -159,9 +160,9 @@ fn may_be_crossed_out(line: Str) -> Bool {
 
 fn parse_comment(line: Str) -> Entry {
   // A line that's left out has run into an appliance that isn't.
-  if has_two_entries(line) and ends_like_appliance(line) { fail Problem.joined_lines }
+  if seems_joined(line) and ends_like_appliance(line) { fail Problem.joined_lines }
 
-  if has_watts(line) { :comment_with_watts } else { :nothing }
+  if seems_to_give_watts(line) { :comment_with_watts } else { :nothing }
 }
 
 fn ends_like_appliance(line: Str) -> Bool {
@@ -173,40 +174,6 @@ fn ends_like_appliance(line: Str) -> Bool {
 fn without_last_field(line: Str, field: Str) -> Str {
   (before, some(last)) = line.cut_last(',') else return line
   if last.trim() == field { before.trim() } else { line }
-}
-
-fn has_two_entries(line: Str) -> Bool {
-  (label, some(details)) = line.cut_last(':') else return false
-  has_watts(label) and starts_with_watts(details)
-}
-
-fn has_watts(text: Str) -> Bool { has_watts_field(text) or has_both_figures(text) }
-
-// Whether the text has both keywords of a line and two numbers, however they're set out. One of
-// each isn't enough, since a name like "Surge 3000 blender" has that.
-fn has_both_figures(text: Str) -> Bool {
-  lower = text.lower_ascii()
-  has_keywords = (lower.contains("running") and lower.contains("starting"))
-    or (lower.contains("continuous") and lower.contains("surge"))
-  has_keywords and count_numbers(text) >= 2
-}
-
-fn count_numbers(text: Str) -> Int {
-  unicode.split_where(text, char => not char.is_digit()).count(digits => not digits.is_empty())
-}
-
-const field_separators = ascii_set(":,")
-
-// Whether the text has a field like "running 400", after a colon or a comma.
-fn has_watts_field(text: Str) -> Bool {
-  (_, some(fields)) = text.cut_in(field_separators) else return false
-  fields.split_in(field_separators).any(field => starts_with_watts(field))
-}
-
-fn starts_with_watts(field: Str) -> Bool {
-  (keyword, some(amount)) = field.trim().cut(' ') else return false
-  first = amount.get(0) else return false
-  first.is_digit() and keyword.lower_ascii() is "running" | "starting" | "continuous" | "surge"
 }
 
 fn split_fields(details: Str) -> List<Text> {
