@@ -13,25 +13,25 @@ import ./joined_lines { seems_joined, seems_to_give_watts }
 import ./spelling { as_seen, name_key }
 import ./truck { Appliance, Generator, Truck, Watts }
 
-pub table Problem   | message: Str {
-  not_utf8          | "this isn't UTF-8 text"
-  control_character | "this line has a control character in it"
-  crossed_out       | "this could be a name or a comment. To leave it out, begin the line with # and a space"
-  joined_lines      | "this looks like two lines run together, so give each a line of its own"
-  bad_generator     | "expected a line like \"Generator: continuous 5000, surge 6500\""
-  bad_appliance     | "expected a line like \"Fridge: running 700, starting 2200, compressor\""
-  bad_compressor    | "an appliance's line has to end with \"compressor\", \"no compressor\" or \"no compressor, restarted by hand\", after a comma. Only \", must stay on\" may follow that, once"
-  marked_compressor | "a compressor's restarts are already counted, so leave out \", restarted by hand\""
-  false_label       | "the name says \"(compressor)\", but the line says \"no compressor\". The two disagree, so change the one that's wrong"
-  mark_in_name      | "\"restarted by hand\" belongs at the end of the line, not in the name"
-  stay_in_name      | "\"must stay on\" belongs at the end of the line, not in the name"
-  bad_watts         | "write watts as a whole number, with only digits, like 1500"
-  too_many_watts    | "this number is too large"
-  low_surge         | "the surge limit can't be below the continuous limit"
-  low_starting      | "starting watts can't be below running watts, since they include them"
-  second_generator  | "the generator is already listed"
-  repeated_name     | "this name is already listed, so give each appliance a name of its own"
-  no_generator      | "there's no line like \"Generator: continuous 5000, surge 6500\""
+pub table Problem    | message: Str {
+  not_utf8           | "this isn't UTF-8 text"
+  control_character  | "this line has a control character in it"
+  crossed_out        | "this could be a name or a comment. To leave it out, begin the line with # and a space"
+  joined_lines       | "this looks like two lines run together, so give each a line of its own"
+  bad_generator      | "expected a line like \"Generator: continuous 5000, surge 6500\""
+  bad_appliance      | "expected a line like \"Fridge: running 700, starting 2200, compressor\""
+  bad_ending         | "an appliance's line has to end with \"compressor\", \"no compressor\" or \"no compressor, restarted by hand\", after a comma. Only \", must stay on\" may follow that, once"
+  marked_compressor  | "a compressor's restarts are already counted, so leave out \", restarted by hand\""
+  compressor_in_name | "the name says \"(compressor)\", but the line says \"no compressor\". The two disagree, so change the one that's wrong"
+  mark_in_name       | "\"restarted by hand\" belongs at the end of the line, not in the name"
+  stay_in_name       | "\"must stay on\" belongs at the end of the line, not in the name"
+  bad_watts          | "write watts as a whole number, with only digits, like 1500"
+  too_many_watts     | "this number is too large"
+  low_surge          | "the surge limit can't be below the continuous limit"
+  low_starting       | "starting watts can't be below running watts, since they include them"
+  second_generator   | "the generator is already listed"
+  repeated_name      | "this name is already listed, so give each appliance a name of its own"
+  no_generator       | "there's no line like \"Generator: continuous 5000, surge 6500\""
 }
 
 // `line` counts from 1, and is none if no one line is at fault.
@@ -131,21 +131,21 @@ fn parse_line(bytes: [u8]) -> Entry {
   // A name may have colons, so after a lost line break it would swallow the whole line before it.
   if seems_joined(line) { fail Problem.joined_lines }
 
-  (label, details) = line.cut_last(':')
+  (heading, details) = line.cut_last(':')
   fields = split_fields(details else "")
-  if label.trim().equals_no_case_ascii("generator") { return :generator(parse_generator(fields)) }
-  if label.is_empty() { fail Problem.bad_appliance }
+  if heading.trim().equals_no_case_ascii("generator") { return :generator(parse_generator(fields)) }
+  if heading.is_empty() { fail Problem.bad_appliance }
 
   // A name is kept as it was typed, since Persian words and emoji need their invisible joiners.
   appliance = parse_appliance(unicode.trim(typed.cut_last(':').0), fields)
-  check_name(label, appliance.has_compressor)
+  check_name(heading, appliance.has_compressor)
   :appliance(appliance)
 }
 
 // Refuses a name that seems to say what only a field can.
 fn check_name(name_as_seen: Str, has_compressor: Bool) {
   lower = name_as_seen.lower_ascii()
-  if lower.contains("(compressor)") and not has_compressor { fail Problem.false_label }
+  if lower.contains("(compressor)") and not has_compressor { fail Problem.compressor_in_name }
   if lower.contains(hand_mark) { fail Problem.mark_in_name }
   if lower.contains(stay_field) { fail Problem.stay_in_name }
 }
@@ -210,7 +210,7 @@ fn parse_appliance(name: Str, fields: [Text]) -> Appliance {
     ["no compressor"] => (false, false)
     ["no compressor", last] if last == hand_mark => (false, true)
     ["compressor", last] if last == hand_mark => fail Problem.marked_compressor
-    else => fail Problem.bad_compressor
+    else => fail Problem.bad_ending
   }
 
   Appliance { name, running, starting, has_compressor, is_marked, must_stay_on }

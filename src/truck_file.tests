@@ -78,22 +78,22 @@ table BadLine    | text: Str                                        | problem: P
   slashes        | "// a: running 1, starting 2, compressor"        | :crossed_out
   no_starting    | "a: running 1, compressor"                       | :bad_appliance
   swapped        | "a: starting 2, running 1, compressor"           | :bad_appliance
-  no_kind        | "a: running 1, starting 2"                       | :bad_compressor
-  misspelled     | "a: running 1, starting 2, compresor"            | :bad_compressor
-  both_kinds     | "a: running 1, starting 2, no compressor, compressor" | :bad_compressor
+  no_kind        | "a: running 1, starting 2"                       | :bad_ending
+  misspelled     | "a: running 1, starting 2, compresor"            | :bad_ending
+  both_kinds     | "a: running 1, starting 2, no compressor, compressor" | :bad_ending
   marked_fridge  | "a: running 1, starting 2, compressor, restarted by hand" | :marked_compressor
-  only_mark      | "a: running 1, starting 2, restarted by hand"    | :bad_compressor
-  mark_first     | "a: running 1, starting 2, restarted by hand, no compressor" | :bad_compressor
-  other_field    | "a: running 1, starting 2, no compressor, restarted" | :bad_compressor
-  empty_field    | "a: running 1, starting 2, no compressor,"       | :bad_compressor
-  after_mark     | "a: running 1, starting 2, no compressor, restarted by hand, often" | :bad_compressor
+  only_mark      | "a: running 1, starting 2, restarted by hand"    | :bad_ending
+  mark_first     | "a: running 1, starting 2, restarted by hand, no compressor" | :bad_ending
+  other_field    | "a: running 1, starting 2, no compressor, restarted" | :bad_ending
+  empty_field    | "a: running 1, starting 2, no compressor,"       | :bad_ending
+  after_mark     | "a: running 1, starting 2, no compressor, restarted by hand, often" | :bad_ending
   marked_limits  | "Generator: continuous 1, surge 2, restarted by hand" | :bad_generator
-  only_stay      | "a: running 1, starting 2, must stay on"         | :bad_compressor
+  only_stay      | "a: running 1, starting 2, must stay on"         | :bad_ending
   stay_first     | "a: must stay on, running 1, starting 2, compressor" | :bad_appliance
-  stay_early     | "a: running 1, starting 2, must stay on, compressor" | :bad_compressor
-  stay_then_mark | "a: running 1, starting 2, no compressor, must stay on, restarted by hand" | :bad_compressor
-  stay_twice     | "a: running 1, starting 2, compressor, must stay on, must stay on" | :bad_compressor
-  stay_no_comma  | "a: running 1, starting 2, compressor must stay on" | :bad_compressor
+  stay_early     | "a: running 1, starting 2, must stay on, compressor" | :bad_ending
+  stay_then_mark | "a: running 1, starting 2, no compressor, must stay on, restarted by hand" | :bad_ending
+  stay_twice     | "a: running 1, starting 2, compressor, must stay on, must stay on" | :bad_ending
+  stay_no_comma  | "a: running 1, starting 2, compressor must stay on" | :bad_ending
   stay_no_watts  | "a: running 1, must stay on"                     | :bad_appliance
   mark_then_stay | "a: running 1, starting 2, compressor, restarted by hand, must stay on" | :marked_compressor
   staying_limits | "Generator: continuous 1, surge 2, must stay on" | :bad_generator
