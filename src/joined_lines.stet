@@ -1,5 +1,6 @@
 // Guesses whether a line break has been lost. A name or a comment can have almost any text, so it
-// could swallow another line, whose load would then go uncounted.
+// could swallow another line, whose load would then go uncounted. Each function takes
+// text in lower case, with one plain space between words.
 import unicode
 
 const field_separators = ascii_set(":,")
@@ -24,15 +25,14 @@ fn has_well_formed_field(text: Str) -> Bool {
 fn starts_with_watts(field: Str) -> Bool {
   (keyword, some(amount)) = field.trim().cut(' ') else return false
   first = amount.get(0) else return false
-  first.is_digit() and keyword.lower_ascii() is "running" | "starting" | "continuous" | "surge"
+  first.is_digit() and keyword is "running" | "starting" | "continuous" | "surge"
 }
 
 // Whether the text has both keywords of a line and two numbers, however they're set out. One of
 // each isn't enough, since a name like "Surge 3000 blender" has that.
 fn has_scattered_figures(text: Str) -> Bool {
-  lower = text.lower_ascii()
-  has_keywords = (lower.contains("running") and lower.contains("starting"))
-    or (lower.contains("continuous") and lower.contains("surge"))
+  has_keywords = (text.contains("running") and text.contains("starting"))
+    or (text.contains("continuous") and text.contains("surge"))
   has_keywords and count_numbers(text) >= 2
 }
 

@@ -116,7 +116,7 @@ pub fn parse(contents: [u8]) -> Reading {
 fn parse_line(bytes: [u8]) -> Entry {
   text = bytes.utf8() else fail Problem.not_utf8
   typed = unicode.trim(text).replace("\t", " ")
-  line = as_seen(typed)
+  line = as_seen(typed).lower_ascii()  // All but the name itself is read from this.
   if may_be_crossed_out(line) { fail Problem.crossed_out }
 
   // This covers comments too. An editor may show a lone CR as a line break, and the appliance after
@@ -132,8 +132,10 @@ fn parse_line(bytes: [u8]) -> Entry {
   if seems_joined(line) { fail Problem.joined_lines }
 
   (heading, details) = line.cut_last(':')
+  if has_comma_in_number(details else "") { fail Problem.bad_watts }
+
   fields = split_fields(details else "")
-  if heading.trim().equals_no_case_ascii("generator") { return :generator(parse_generator(fields)) }
+  if heading.trim() == "generator" { return :generator(parse_generator(fields)) }
   if heading.is_empty() { fail Problem.bad_appliance }
 
   // A name is kept as it was typed, since Persian words and emoji need their invisible joiners.
@@ -142,12 +144,71 @@ fn parse_line(bytes: [u8]) -> Entry {
   :appliance(appliance)
 }
 
+fn parse_generator(fields: [Str]) -> Generator {
+  [first, second] = fields else fail Problem.bad_generator
+  continuous = parse_watts(first.strip_prefix("continuous ") else fail Problem.bad_generator)
+  surge = parse_watts(second.strip_prefix("surge ") else fail Problem.bad_generator)
+  if surge < continuous { fail Problem.low_surge }
+
+  Generator { continuous, surge }
+}
+
+fn parse_appliance(name: Str, fields: [Str]) -> Appliance {
+  if fields.size < 2 { fail Problem.bad_appliance }
+  running = parse_watts(fields[0].strip_prefix("running ") else fail Problem.bad_appliance)
+  starting = parse_watts(fields[1].strip_prefix("starting ") else fail Problem.bad_appliance)
+  if starting < running { fail Problem.low_starting }
+
+  Ending { before: kind, is_marked, must_stay_on } = split_ending(fields[2..])
+  has_compressor = match kind {
+    ["compressor"] => true
+    ["no compressor"] => false
+    else => fail Problem.bad_ending
+  }
+
+  if has_compressor and is_marked { fail Problem.marked_compressor }
+
+  Appliance { name, running, starting, has_compressor, is_marked, must_stay_on }
+}
+
+// The optional fields at the end of an appliance's line, and the fields that come before them.
+data Ending { before: [Str], is_marked: Bool, must_stay_on: Bool }
+
+fn split_ending(fields: [Str]) -> Ending {
+  (rest, must_stay_on) = cut_last_field(fields, stay_field)
+  (before, is_marked) = cut_last_field(rest, hand_mark)
+  Ending { before, is_marked, must_stay_on }
+}
+
+// Takes `wanted` off the end, and says whether it was there.
+fn cut_last_field(fields: [Str], wanted: Str) -> ([Str], Bool) {
+  is_there = fields.last() is some(last) and last == wanted
+  (if is_there { fields[..fields.size - 1] } else { fields }, is_there)
+}
+
+fn split_fields(details: Str) -> List<Str> { details.split(',').map(field => field.trim()) }
+
+fn parse_watts(digits: Str) -> Watts {
+  if digits.is_empty() or not digits.bytes.all(byte => byte.is_digit()) { fail Problem.bad_watts }
+  digits.parse_digits(10) else fail Problem.too_many_watts
+}
+
+// The comma in "1,500" would start a new field, and get a confusing message.
+fn has_comma_in_number(details: Str) -> Bool {
+  for at in 1..details.size - 1 {
+    if details[at - 1].is_digit() and details[at] == ',' and details[at + 1].is_digit() {
+      return true
+    }
+  }
+
+  false
+}
+
 // Refuses a name that seems to say what only a field can.
-fn check_name(name_as_seen: Str, has_compressor: Bool) {
-  lower = name_as_seen.lower_ascii()
-  if lower.contains("(compressor)") and not has_compressor { fail Problem.compressor_in_name }
-  if lower.contains(hand_mark) { fail Problem.mark_in_name }
-  if lower.contains(stay_field) { fail Problem.stay_in_name }
+fn check_name(heading: Str, has_compressor: Bool) {
+  if heading.contains("(compressor)") and not has_compressor { fail Problem.compressor_in_name }
+  if heading.contains(hand_mark) { fail Problem.mark_in_name }
+  if heading.contains(stay_field) { fail Problem.stay_in_name }
 }
 
 // Whether the line begins with a mark that could be meant for a comment, or be part of a name.
@@ -166,57 +227,6 @@ fn parse_comment(line: Str) -> Entry {
 }
 
 fn ends_like_appliance(line: Str) -> Bool {
-  lower = line.lower_ascii()
-  without_last_field(without_last_field(lower, stay_field), hand_mark).ends_with("compressor")
-}
-
-// Leaves the line as it is if it ends with anything else.
-fn without_last_field(line: Str, field: Str) -> Str {
-  (before, some(last)) = line.cut_last(',') else return line
-  if last.trim() == field { before.trim() } else { line }
-}
-
-fn split_fields(details: Str) -> List<Text> {
-  // The comma in "1,500" would start a new field, and get a confusing message.
-  for at in 1..details.size - 1 {
-    if details[at - 1].is_digit() and details[at] == ',' and details[at + 1].is_digit() {
-      fail Problem.bad_watts
-    }
-  }
-
-  details.split(',').map(field => field.trim().lower_ascii())
-}
-
-fn parse_generator(fields: [Text]) -> Generator {
-  [first, second] = fields else fail Problem.bad_generator
-  continuous = parse_watts(first.strip_prefix("continuous ") else fail Problem.bad_generator)
-  surge = parse_watts(second.strip_prefix("surge ") else fail Problem.bad_generator)
-  if surge < continuous { fail Problem.low_surge }
-
-  Generator { continuous, surge }
-}
-
-fn parse_appliance(name: Str, fields: [Text]) -> Appliance {
-  if fields.size < 2 { fail Problem.bad_appliance }
-  running = parse_watts(fields[0].strip_prefix("running ") else fail Problem.bad_appliance)
-  starting = parse_watts(fields[1].strip_prefix("starting ") else fail Problem.bad_appliance)
-  if starting < running { fail Problem.low_starting }
-
-  ending = fields[2..]
-  must_stay_on = ending.last() is some(field) and field == stay_field
-  kind = if must_stay_on { ending[..ending.size - 1] } else { ending }
-  (has_compressor, is_marked) = match kind {
-    ["compressor"] => (true, false)
-    ["no compressor"] => (false, false)
-    ["no compressor", last] if last == hand_mark => (false, true)
-    ["compressor", last] if last == hand_mark => fail Problem.marked_compressor
-    else => fail Problem.bad_ending
-  }
-
-  Appliance { name, running, starting, has_compressor, is_marked, must_stay_on }
-}
-
-fn parse_watts(digits: Str) -> Watts {
-  if digits.is_empty() or not digits.bytes.all(byte => byte.is_digit()) { fail Problem.bad_watts }
-  digits.parse_digits(10) else fail Problem.too_many_watts
+  fields = split_fields(line)
+  split_ending(fields).before.last() is some(kind) and kind.ends_with("compressor")
 }
