@@ -17,13 +17,13 @@ pub fn plain(name: Str, running: Watts, starting: Watts) -> Appliance {
 pub fn marked(name: Str, running: Watts, starting: Watts) -> Appliance {
   require running <= starting
 
-  Appliance { name, running, starting, has_compressor: false, is_marked: true, must_stay_on: false }
+  Appliance { ..plain(name, running, starting), is_marked: true }
 }
 
 pub fn compressor(name: Str, running: Watts, starting: Watts) -> Appliance {
   require running <= starting
 
-  Appliance { name, running, starting, has_compressor: true, is_marked: false, must_stay_on: false }
+  Appliance { ..plain(name, running, starting), has_compressor: true }
 }
 
 pub fn staying(appliance: Appliance) -> Appliance { Appliance { ..appliance, must_stay_on: true } }

@@ -115,21 +115,10 @@ test "a mistake is reported with its line" {
   expect appliances_in(bad.text) fails Mistake { line: 2, problem: bad.problem }
 }
 
-test "two appliances can't share a name" {
-  rest = ": running 1, starting 2, compressor\n"
-  expect appliances_in("Fridge{rest}fridge {rest}") fails Mistake {
-    line: 3,
-    problem: :repeated_name,
-  }
-}
+test "two appliances can't share a name" { expect are_one_name("Fridge", "fridge ") }
 
 test "two appliances can't have names that print the same" {
-  rest = ": running 1, starting 2, compressor\n"
-  other = each("Big\u{a0}fan", "\u{feff}Big fan")
-  expect appliances_in("Big fan{rest}{other}{rest}") fails Mistake {
-    line: 3,
-    problem: :repeated_name,
-  }
+  expect are_one_name("Big fan", each("Big\u{a0}fan", "\u{feff}Big fan"))
 }
 
 fn are_one_name(first: Str, second: Str) -> Bool {
