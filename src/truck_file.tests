@@ -1,21 +1,8 @@
 import ./model
-import ./report
+import ./reading/lines {
+  BadLine, Line, appliances_in, endings, generator_line, is_told, look_alikes,
+}
 import ./samples { compressor, file_for, marked, plain, staying }
-
-const generator_line = "Generator: continuous 10, surge 20\n"
-
-fn appliances_in(lines: Str) -> List<Appliance> {
-  parse("{generator_line}{lines}").truck.appliances
-}
-
-// Whether the line is refused, with a message that has these words.
-fn is_told(line: Str, words: Str) -> Bool {
-  _ = appliances_in(line) catch mistake {
-    return mistake.line == 2 and mistake.problem.message.contains(words)
-  }
-
-  false
-}
 
 test "a truck reads back as it was written" (small: model.SmallTruck) {
   expect parse(file_for(small.truck())).truck == small.truck()
@@ -54,119 +41,14 @@ test "any appliance may have to stay on, in any case and with any spacing" {
   expect appliances_in("a: running 1, starting 2, {kind}{ending}") == [staying(appliance)]
 }
 
-test "other wordings than a field's are just part of the name" {
-  name = each("Fridge, always on", "Fridge, stay on", "must stay cold", "Blender, started by hand")
-  expect appliances_in("{name}: running 1, starting 2, no compressor") == [plain(name, 1, 2)]
-  expect appliances_in("{name}: running 1, starting 2, compressor") == [compressor(name, 1, 2)]
-}
-
-test "a name keeps the invisible characters that shape it" {
-  name = each("یخ\u{200c}چال", "👩\u{200d}🍳 grill", "Freezer ❄\u{fe0f}")
-  expect appliances_in("{name}: running 1, starting 2, compressor") == [compressor(name, 1, 2)]
-}
-
 test "watts go from zero to the largest Int" {
   expect appliances_in("a: running 0, starting 9223372036854775807, compressor")
     == [compressor("a", 0, Int.max_value())]
 }
 
-table BadLine    | text: Str                                        | problem: Problem {
-  no_colon       | "a running 1, starting 2, compressor"            | :bad_appliance
-  stray_colon    | "a: running 1, starting: 2, compressor"          | :bad_appliance
-  no_name        | ": running 1, starting 2, compressor"            | :bad_appliance
-  no_space       | "#a: running 1, starting 2, compressor"          | :crossed_out
-  slashes        | "// a: running 1, starting 2, compressor"        | :crossed_out
-  no_starting    | "a: running 1, compressor"                       | :bad_appliance
-  swapped        | "a: starting 2, running 1, compressor"           | :bad_appliance
-  no_kind        | "a: running 1, starting 2"                       | :bad_ending
-  misspelled     | "a: running 1, starting 2, compresor"            | :bad_ending
-  both_kinds     | "a: running 1, starting 2, no compressor, compressor" | :bad_ending
-  marked_fridge  | "a: running 1, starting 2, compressor, restarted by hand" | :marked_compressor
-  only_mark      | "a: running 1, starting 2, restarted by hand"    | :bad_ending
-  mark_first     | "a: running 1, starting 2, restarted by hand, no compressor" | :bad_ending
-  other_field    | "a: running 1, starting 2, no compressor, restarted" | :bad_ending
-  empty_field    | "a: running 1, starting 2, no compressor,"       | :bad_ending
-  after_mark     | "a: running 1, starting 2, no compressor, restarted by hand, often" | :bad_ending
-  marked_limits  | "Generator: continuous 1, surge 2, restarted by hand" | :bad_generator
-  only_stay      | "a: running 1, starting 2, must stay on"         | :bad_ending
-  stay_first     | "a: must stay on, running 1, starting 2, compressor" | :bad_appliance
-  stay_early     | "a: running 1, starting 2, must stay on, compressor" | :bad_ending
-  stay_then_mark | "a: running 1, starting 2, no compressor, must stay on, restarted by hand" | :bad_ending
-  stay_twice     | "a: running 1, starting 2, compressor, must stay on, must stay on" | :bad_ending
-  stay_no_comma  | "a: running 1, starting 2, compressor must stay on" | :bad_ending
-  stay_no_watts  | "a: running 1, must stay on"                     | :bad_appliance
-  mark_then_stay | "a: running 1, starting 2, compressor, restarted by hand, must stay on" | :marked_compressor
-  staying_limits | "Generator: continuous 1, surge 2, must stay on" | :bad_generator
-  negative       | "a: running -1, starting 2, compressor"          | :bad_watts
-  fraction       | "a: running 1.5, starting 2, compressor"         | :bad_watts
-  thousands      | "a: running 1, starting 2,200, compressor"       | :bad_watts
-  unit           | "a: running 1, starting 2 kW, compressor"        | :bad_watts
-  huge           | "a: running 1, starting 9223372036854775808, compressor" | :too_many_watts
-  low_starting   | "a: running 2, starting 1, compressor"           | :low_starting
-  no_surge       | "Generator: continuous 1"                        | :bad_generator
-  low_surge      | "Generator: continuous 2, surge 1"               | :low_surge
-  two_generators | "Generator: continuous 1, surge 2"               | :second_generator
-  escape         | "a\u{1b}[2J: running 1, starting 2, compressor"  | :control_character
-  hidden_by_cr   | "# note\ra: running 1, starting 2, compressor"   | :control_character
-}
-
 test "a mistake is reported with its line" {
   bad = each(BadLine.all)
   expect appliances_in(bad.text) fails Mistake { line: 2, problem: bad.problem }
-}
-
-test "two appliances can't share a name" { expect are_one_name("Fridge", "fridge ") }
-
-test "two appliances can't have names that print the same" {
-  expect are_one_name("Big fan", each("Big\u{a0}fan", "\u{feff}Big fan"))
-}
-
-fn are_one_name(first: Str, second: Str) -> Bool {
-  rest = ": running 1, starting 2, compressor\n"
-  found = appliances_in("{first}{rest}{second}{rest}") catch mistake {
-    expect mistake == Mistake { line: 3, problem: :repeated_name }
-    return true
-  }
-
-  expect found == [compressor(first, 1, 2), compressor(second, 1, 2)]
-  false
-}
-
-test "in every alphabet, a name is the same in capitals and in small letters" {
-  for code in 0..=0x1ffff {
-    letter = Char.of(u32(code)) else continue
-    name = "{letter} 2"
-    for other in [unicode.upper(name), unicode.lower(name), unicode.lower_simple(name)] {
-      if other != name {
-        expect are_one_name(name, other)
-        expect are_one_name(name, unicode.nfd(other))
-      }
-    }
-  }
-}
-
-// These go above the letter, below it and through it.
-const accents: List<Text> = ["\u{301}", "\u{308}", "\u{323}", "\u{328}", "\u{335}"]
-
-test "I, i, İ and ı are one letter, with any accents, and however those are encoded" {
-  letter = each("I", "i", "İ", "ı")
-  marks = accents + ["", "\u{307}"]
-  for first in marks {
-    for second in marks {
-      name = "K{letter}{first}{second}r"
-      for typed in [name, unicode.nfc(name), unicode.nfd(name), unicode.lower(name)] {
-        expect are_one_name(typed, "Ki{first}{second}r")
-      }
-    }
-  }
-}
-
-test "any other accent or dot makes another name" {
-  letter = each("I", "i", "İ", "ı")
-  accent = each(accents)
-  expect not are_one_name("K{letter}r", "K{letter}{accent}r")
-  expect not are_one_name("K{letter}{accent}z", "K{letter}{accent}ż")
-  expect not are_one_name("K{letter}\u{301}r", "K{letter}\u{301}\u{307}r")
 }
 
 expect parse("") fails Mistake { line: none, problem: :no_generator }
@@ -290,18 +172,6 @@ test "just the comments that have watts are pointed out" {
   expect parse(text).comments_with_watts == [2, 4, 5, 7, 8, 9, 10]
 }
 
-table Line  | text: Str   | running: Int {
-  blank     | ""          | 0
-  bare_mark | "#"         | 0
-  comment   | "# Aboard:" | 0
-  left_out  | "# Fryer: running 8, starting 8, no compressor" | 0
-  fridge    | "Fridge: running 1, starting 9, compressor" | 1
-  fan       | "Roof: fan:RUNNING\t2 ,starting 9,no compressor" | 2
-  numbered  | "#2 fryer: running 4, starting 9, no compressor" | 4
-  blender   | "Blender: running 16, starting 20, no compressor, restarted by hand" | 16
-  freezer   | "Freezer: running 32, starting 40, compressor, must stay on" | 32
-}
-
 test "whichever line breaks are lost, every appliance is counted or its line is pointed out" {
   gap = each("", " ", "\r", ", ")
   first = each(Line.all)
@@ -326,33 +196,6 @@ fn expect_nothing_lost(lines: [Line], gap: Str) {
   expect counted == lines.sum(line => line.running) + extra
 }
 
-test "a name may have colons, commas, numbers and the format's own words" {
-  name = each(
-    "Roof: running lights",
-    "Surge 3000 blender",
-    "Fan, continuous",
-    "Air compressor: 2",
-    "2-door 12 V compressor fridge",
-    "Continuous grill 2 on surge strip",
-  )
-  expect appliances_in("{name}: running 1, starting 2, compressor") == [compressor(name, 1, 2)]
-}
-
-// Every way to retype one place in the line, so that the owner would read it just as before.
-fn look_alikes(line: Str) -> List<Text> {
-  spaces: List<Text> = ["\t", "  ", " \t", "\u{a0}", "\u{2009}", "\u{202f}", "\u{3000}"]
-  unseen: List<Text> = ["\u{ad}", "\u{200b}", "\u{200d}", "\u{2060}", "\u{fe0f}", "\u{feff}"]
-  var lines = List<Text>()
-  for at in 0..=line.size {
-    lines += unseen.map(mark => "{line[..at]}{mark}{line[at..]}")
-    if line.get(at) == ' ' {
-      lines += spaces.map(space => "{line[..at]}{space}{line[at + 1..]}")
-    }
-  }
-
-  lines
-}
-
 // All that's read from a file, but for how its names are typed.
 fn meaning(contents: Str) -> Text {
   reading = parse(contents) catch mistake { return "line {mistake.line else 0}: {mistake.problem}" }
@@ -374,72 +217,6 @@ test "lines that look the same mean the same" {
 
   for retyped in look_alikes(line) {
     expect meaning("{above}{retyped}") == meaning("{above}{line}")
-  }
-}
-
-table Neighbor | text: Str {
-  nothing      | ""
-  letters      | "x"
-  word         | " Dolabı "
-  comma        | ", "
-  colon        | ": "
-  opening      | " ("
-  closing      | ") "
-}
-
-// Where some words stand in a name, and which of their letters are capitals.
-data Placing { before: [Neighbor; 2], after: [Neighbor; 2], capitals: [Bool; 20] }
-
-// Names that have the words, with each kind of space and invisible character among them.
-fn Placing.names_with(self, words: Str) -> List<Text> {
-  var cased = ""
-  for at in 0..words.size {
-    letter = words[at..at + 1]
-    cased += if @capitals[at] { letter.upper_ascii() } else { letter }
-  }
-
-  before = @before.map(each => each.text).join("")
-  after = @after.map(each => each.text).join("")
-  ([cased] + look_alikes(cased)).map(typed => "{unicode.trim("{before}{typed}{after}")}")
-}
-
-const endings: List<Text> = [
-  "compressor",
-  "compressor, must stay on",
-  "no compressor",
-  "no compressor, must stay on",
-  "no compressor, restarted by hand",
-  "no compressor, restarted by hand, must stay on",
-]
-
-// The label comes from the report, so this also holds if that's reworded.
-test "only a compressor's name may have the label that a compressor is shown with" (
-  placing: Placing,
-) {
-  label = report.label(compressor("", 1, 2))
-  for name in placing.names_with(label.trim()) {
-    start = "{name}: running 1, starting 2"
-    for ending in endings.filter(each => each.starts_with("no compressor")) {
-      expect is_told("{start}, {ending}", "disagree")
-    }
-
-    expect appliances_in("{start}, compressor") == [compressor(name, 1, 2)]
-    expect appliances_in("{start}, compressor, must stay on") == [staying(compressor(name, 1, 2))]
-  }
-}
-
-test "a name may mention a compressor without the label" {
-  name = each("Air compressor", "Fan (no compressor)", "Fan (compressor room)", "compressor")
-  expect appliances_in("{name}: running 1, starting 2, no compressor") == [plain(name, 1, 2)]
-  expect appliances_in("{name}: running 1, starting 2, compressor") == [compressor(name, 1, 2)]
-}
-
-test "a field that a line can do without is never taken for part of a name" (placing: Placing) {
-  field = each("restarted by hand", "must stay on")
-  for name in placing.names_with(field) {
-    for ending in endings {
-      expect is_told("{name}: running 1, starting 2, {ending}", "\"{field}\" belongs at the end")
-    }
   }
 }
 
