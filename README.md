@@ -1,15 +1,12 @@
 # Generator Load Checker
 
-Finds an order for switching on a food truck's appliances without overloading its generator, even
-if all the compressors that are on restart at the same instant. If no order works, it says which
-limit is exceeded, by how much, and what to unplug.
+This command is for the owner of a food truck. It finds an order for switching on your appliances
+without overloading your generator, even if all the compressors that are on restart at the same
+instant. If no order works, it says which limit is exceeded, by how much, and what to unplug.
 
 ## Running it
 
-    stet build -o tmp/loadcheck
-    tmp/loadcheck examples/tacos.txt
-
-The file lists the generator and each appliance, in whole watts:
+List your generator and your appliances in a file. This one is examples/tacos.txt:
 
     # A taco truck. All numbers are watts.
     Generator: continuous 5000, surge 6500
@@ -21,25 +18,10 @@ The file lists the generator and each appliance, in whole watts:
     Blender: running 700, starting 1400, no compressor
     Lights: running 150, starting 150, no compressor
 
-- `starting` is the whole load as the appliance starts, so it's at least `running`.
-- Write `compressor` for anything that restarts by itself, and `no compressor` for the rest. A pump
-  that restarts by itself is still a `compressor`.
-- Add `, restarted by hand` after `no compressor` to mark an appliance that you start again during
-  the day. See "Starting an appliance again" below.
-- End any appliance's line with `, must stay on` if you can't unplug it. See "What must stay on"
-  below.
-- Give each appliance its own name. Case doesn't tell names apart, and `I`, `i`, `İ` and `ı` count as
-  one letter, so `Kır` and `Kir` are one name too.
-- To leave an appliance out, begin its line with `#` and a space. The tool reminds you of each such
-  line on standard error, in case it's an accident.
-- A `#` straight before a digit doesn't leave a line out: `#2 fryer` is a name, and is counted. A
-  line that begins with `//`, or with `#` and then anything but a space or a digit from 0 to 9, is
-  refused as a mistake.
-- A name with `(compressor)` in it is a mistake if its line says `no compressor`. `Air compressor` and
-  `Fan (no compressor)` are good names.
-- A name with `restarted by hand` or `must stay on` in it is a mistake, since those words belong at the
-  end of the line. Other wordings, such as `always on`, are just part of the name, and do nothing.
-- Give each appliance and each comment a line of its own.
+From the project's folder, build the program and run it on that file:
+
+    stet build -o tmp/loadcheck
+    tmp/loadcheck examples/tacos.txt
 
 It prints:
 
@@ -81,9 +63,27 @@ With `surge 5000` in the file, it prints this instead:
 It exits with 0 for a safe order, 1 if there is none, 2 for a mistake in the file or the command
 line, and 3 if the output couldn't be written.
 
+## Writing your file
+
+The file has one line for the generator and one for each appliance, and all its figures are whole
+watts. The generator's `continuous` limit is what it can supply all day, and its `surge` limit is what
+it can supply for a moment. An appliance's line has a name, a colon, and then these fields in order:
+
+1. `running` is its steady load.
+2. `starting` is its whole load as it starts, so that's at least `running`.
+3. Write `compressor` for anything that restarts by itself, even a pump, and `no compressor` for the
+   rest.
+4. After `no compressor`, add `restarted by hand` if you start it again during the day. This page
+   calls such an appliance *marked*. See "Starting an appliance again".
+5. Add `must stay on` if you can't unplug it. See "What must stay on".
+
+**Each line counts once, whatever its name says, so two fridges need two lines.** The taco truck is
+still called SAFE if you rename its fridge `2 x Fridge`, because just one is counted. With a line for
+`Fridge 1` and another for `Fridge 2`, it's NOT SAFE by 650 W.
+
 ## Starting an appliance again
 
-Mark what you restart all day:
+Mark each appliance that you restart during the day, by adding `restarted by hand` to its line:
 
     Blender: running 700, starting 1400, no compressor, restarted by hand
 
@@ -103,7 +103,7 @@ the lights again, letting each one settle. An appliance that isn't listed needs 
 
 ## What must stay on
 
-Say so in the last field of the line:
+If you can't unplug an appliance, end its line with `must stay on`:
 
     Fridge: running 400, starting 1200, compressor, must stay on
     Mixer: running 700, starting 1400, no compressor, restarted by hand, must stay on
@@ -129,6 +129,21 @@ file with only those appliances would get: in their best order, with their marke
 
 The field never changes the verdict, the order or any figure before the advice. A SAFE answer's
 warning may still have you switch such an appliance off for a moment.
+
+## The fine print on names and comments
+
+- Give each appliance its own name. Case doesn't tell names apart, and `I`, `i`, `İ` and `ı` count as
+  one letter, so `Kır` and `Kir` are one name too.
+- To leave an appliance out, begin its line with `#` and a space. The tool reminds you of each such
+  line on standard error, in case it's an accident.
+- A `#` straight before a digit doesn't leave a line out: `#2 fryer` is a name, and is counted. A
+  line that begins with `//`, or with `#` and then anything but a space or a digit from 0 to 9, is
+  refused as a mistake.
+- A name with `(compressor)` in it is a mistake if its line says `no compressor`. `Air compressor` and
+  `Fan (no compressor)` are good names.
+- A name with `restarted by hand` or `must stay on` in it is a mistake, since those words belong at the
+  end of the line. Other wordings, such as `always on`, are just part of the name, and do nothing.
+- Give each appliance and each comment a line of its own.
 
 ## How it chooses
 
@@ -156,7 +171,7 @@ answer. Reading each line of your file and wording the answer are only tested. T
 start one appliance at a time, and let it settle. src/safety.stet defines "safe", which includes
 restarting any one marked appliance.
 
-The order:
+### Proved of the order
 
 - An order that's called safe stays within the surge limit at every step and for the rest of the day,
   whatever the compressors do. It stays within the continuous limit whenever nothing is starting.
@@ -175,7 +190,7 @@ The order:
 - Saying what must stay on doesn't change the verdict, the order, any figure for spare capacity or
   the whole truck's overloads.
 
-What to unplug:
+### Proved of what to unplug
 
 - An appliance that must stay on is never on either list.
 - You get a list unless what must stay on has no safe order by itself. Then no list would work.
@@ -189,7 +204,7 @@ What to unplug:
   with fewer compressors. Any tie that's left keeps what comes earlier in the file, given that no name
   is repeated.
 
-The command, for any file:
+### Proved of the command, for any file
 
 - A file gets a verdict only if every line was read and no mistake was found. If one is found, the
   exit code is 2.
@@ -199,25 +214,39 @@ The command, for any file:
 - The exit code is 3 exactly when writing the answer or the help fails.
 - It never panics. That doesn't cover running out of memory or time.
 
-These are only tested:
+### Only tested
 
-- Making sense of one line: its name, watts and mark, whether it must stay on, and whether it's a
-  comment or has a mistake. The tests replace and delete each byte of a small file, run lines of each
-  kind together, cross them out, and retype them with odd spaces and invisible characters.
-- Accepting a file that has no mistake, refusing a repeated name or a second generator, and the
-  reminder about a comment that has watts.
-- Refusing a name that has a field's words, or a false `(compressor)`. The tests put those anywhere in
-  a name, in any case, with odd spaces and invisible characters.
-- Which names are the same. The tests compare every letter with its other case.
-- Turning the answer into text, and printing it. That includes adding the warning to a
-  SAFE answer, and naming the moment of an overload. On generated trucks of up to five appliances,
-  every word and figure is compared with a model that tries every order and every set of restarts.
-  The tests then follow each warning in the model, or unplug what a refusal names and run the command
-  again. How the columns line up is checked on a few fixed trucks.
-- That what's printed, warning included, is the same with and without `must stay on`, up to the advice.
-- That the program finishes in good time, on 200,000 appliances, even if half of them are marked, are
-  listed or must stay on, and when it searches among 20.
-- Which list a truck of more than 20 appliances gets, and the order in which a list is printed.
+- Each line is understood: its name, its watts, whether it's marked or must stay on, and whether it's
+  a comment or has a mistake. The tests replace and delete each byte of a small file, run lines of
+  each kind together, cross them out, and retype them with odd spaces and invisible characters.
+- A file that has no mistake is accepted, a repeated name or a second generator is refused, and a
+  comment that has watts gets a reminder.
+- A name that has a field's words, or a false `(compressor)`, is refused. The tests put those anywhere
+  in a name, in any case, with odd spaces and invisible characters.
+- The right names count as the same. The tests compare every letter with its other case.
+- The answer is worded and printed correctly. That includes adding the warning to a SAFE answer, and
+  naming the moment of an overload. On generated trucks of up to five appliances, every word and
+  figure is compared with a model that tries every order and every set of restarts. The tests then
+  follow each warning in the model, or unplug what a refusal names and run the command again. How the
+  columns line up is checked on a few fixed trucks.
+- What's printed, warning included, is the same with and without `must stay on`, up to the advice.
+- The program finishes in good time on 200,000 appliances, even if half of them are marked, are listed
+  or must stay on. So does its search among 20.
+- A truck of more than 20 appliances gets the list that "How it chooses" describes, and each list is
+  printed in the order for switching on.
 
 A slip that leaves a valid file can't be noticed, such as 920 for 9200, a line or a field that's
 missing, or stray text that ends up in a name. So check that the order lists everything that's aboard.
+
+## Working on the code
+
+The code is in src/, and each file begins by saying what it's for. main.stet reads the file with
+truck_file.stet, gets the order from planner.stet, and has report.stet word the answer. unplug.stet
+chooses the advice in a refusal. The tests in src/command/ run the whole command, and those in
+src/reading/ cover names, comments and lost line breaks. To check a change, run:
+
+    stet prove --thorough
+    stet test --thorough --scripts
+
+The spec functions and the slow models resemble the code that they check on purpose. Keep them apart
+from it, or one slip would change both.
