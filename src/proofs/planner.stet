@@ -180,8 +180,9 @@ proof fn same_figures(plan: Plan, other: Plan, generator: Generator) {
   claim other.steps == plan.steps
   claim other.rest_of_day == plan.rest_of_day and other.least == plan.least
 
+  // The other plan stays within this one's peak.
   same_peaks(plan.order, generator.surge - plan.least.surge)
 
-  // Each plan stays within the other's peak, so the two peaks are equal.
+  // This plan stays within the other's peak too, so the two peaks are equal.
   same_peaks(plan.order, generator.surge - other.least.surge)
 }

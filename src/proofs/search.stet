@@ -198,7 +198,6 @@ proof fn one_more(order: [Candidate], at: Int, choice: Int, generator: Generator
   claim next == if has_bit(choice, order[at].bit) { start } else { start + [order[at].appliance] }
   claim if is_safe(kept_by(order, choice), generator) { is_safe(next, generator) }
 
-  prove order == order[..at + 1] + order[at + 1..]
   if is_safe(kept_by(order, choice), generator) {
     start_is_safe(next, kept_by(order[at + 1..], choice), generator)
   }
