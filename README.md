@@ -67,7 +67,8 @@ line, and 3 if the output couldn't be written.
 
 The file has one line for the generator and one for each appliance, and all its figures are whole
 watts. The generator's `continuous` limit is what it can supply all day, and its `surge` limit is what
-it can supply for a moment. An appliance's line has a name, a colon, and then these fields in order:
+it can supply for a moment. An appliance's line has a name, a colon, and then these fields in order,
+with commas between them:
 
 1. `running` is its steady load.
 2. `starting` is its whole load as it starts, so that's at least `running`.
